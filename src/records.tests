@@ -1,0 +1,56 @@
+type Letter = a | b | c
+type Commit = List<(Letter, Text?)>
+
+// Returns the records after these commits, and a full copy of every snapshot.
+fn build(commits: [Commit]) -> (Records, List<Page>) {
+  var records = Records(0), snapshots: List<Page> = [Page()]
+  for commit in commits {
+    writes: Writes = Map.of(commit, ((key, value)) => (Text(key.name), value))
+    var snapshot = copy snapshots[snapshots.size - 1]
+    for key, written in writes {
+      match written {
+        some(value) => snapshot[key] = Record { value, version: snapshots.size }
+        none => snapshot.swap_remove(key)
+      }
+    }
+
+    snapshots.push(snapshot)
+    records.commit(writes)
+  }
+
+  (records, snapshots)
+}
+
+test "forgetting old versions leaves later snapshots alone" (commits: List<Commit>, cut: u8) {
+  var (records, snapshots) = build(commits)
+  horizon = Int(cut) % snapshots.size
+  records.forget_before(horizon)
+
+  for version in horizon..snapshots.size {
+    expect records.commits_after(version).size == commits.size - version
+    for key in Letter.all {
+      expect records.get(key.name, version) == snapshots[version].get(key.name)
+      expect records.has_changed(key.name, since: version)
+        == commits[version..].any(commit => commit.any(write => write.0 == key))
+    }
+  }
+}
+
+test "a snapshot can be copied a page at a time" (commits: List<Commit>, cut: u8) {
+  (records, snapshots) = build(commits)
+  version = Int(cut) % snapshots.size
+  var copied = Records(version)
+  for _ in 0..2 {
+    copied.load(records.page(version, after: copied.last_key(), limit: 2))
+  }
+
+  expect copied.page(version, after: none, limit: 9) == snapshots[version]
+}
+
+test "a deleted record takes no memory once no snapshot can see it" {
+  var (records, _) = build([[(:a, "1")], [(:a, none)]])
+  records.forget_before(1)
+  expect records.last_key() == "a"
+  records.forget_before(2)
+  expect records.last_key() is none
+}
