@@ -1,0 +1,96 @@
+// The files of one store's copy of a tenant: a log whose entries rebuild its role and its records.
+// Each entry is saved whole or not at all, and is on the disk when the call that adds it returns.
+import bytes { Bytes }
+import system { LogLevel, LogRecord }
+import server/wal
+import ./history { Version }
+import ./records { Page, Records, Writes }
+import ./roles { Role }
+import ./stores { Place }
+
+const log_name = "log"
+const records_per_checkpoint_page = 1000
+
+type Entry = start(role: Role, snapshot: Version) | page(Page) | commits(List<Writes>) | role(Role)
+
+Entry is Bytes { is_saved = true }
+
+pub unique type Journal { pub readonly place: Place, pub readonly role: Role, log: wal.BlockingLog }
+
+pub fn Journal.create(take place: Place, take role: Role, snapshot: Version) -> Journal {
+  place.create()
+  var log = with Log = Silence {} { open_log(place, _ => false) }
+  append(edit log, place, :start(role, snapshot))
+  Journal { place, role, log }
+}
+
+pub fn Journal.open(take place: Place) -> (Journal, Records) {
+  var role = Role.blank, records = Records(0)
+  log = open_log(place, saved => {
+    entry = bytes.try_decode<Entry>(saved) else return false
+    match take entry {
+      :start(first_role, snapshot) => (role, records) = (first_role, Records(snapshot))
+      :page(page) => records.load(page)
+      :commits(commits) => for writes in take commits { records.commit(writes) }
+      :role(new_role) => role = new_role
+    }
+
+    true
+  })
+
+  (Journal { place, role, log }, records)
+}
+
+pub fn Journal.add_page(edit self, page: Page) { append(edit @log, @place, :page(page)) }
+
+pub fn Journal.add_commits(edit self, commits: [Writes]) {
+  append(edit @log, @place, :commits(commits))
+}
+
+pub fn Journal.set_role(edit self, role: Role) {
+  append(edit @log, @place, :role(role))
+  @role = role
+}
+
+// Once the log has grown enough, replaces it with just what `records` still holds.
+pub fn Journal.compact_if_due(edit self, records: Records) {
+  role = @role
+  @log.checkpoint_if_due(put => {
+    put(bytes.encode(Entry.start(role, records.horizon)))
+    var last_key: Text? = none
+    loop {
+      page = records.page(records.horizon, after: last_key, limit: records_per_checkpoint_page)
+      if page.is_empty() { break }
+      last_key = page.key_at(page.size - 1)
+      put(bytes.encode(Entry.page(page)))
+    }
+
+    for writes in records.commits_after(records.horizon) {
+      put(bytes.encode(Entry.commits([writes])))
+    }
+  })
+}
+
+fn open_log(place: Place, replay: fn([u8]) -> Bool) -> wal.BlockingLog {
+  log = wal.open_blocking(place.folder(), log_name, replay) catch e { fail place.error("{e}") }
+
+  // What was replayed might not survive a power cut, so no other store may act on it.
+  if not log.is_ok() {
+    fail place.error("the log can't be recovered, and the disk may be full")
+  }
+
+  log
+}
+
+fn append(edit log: wal.BlockingLog, place: Place, entry: Entry) {
+  log.append(bytes.encode(entry)) catch e { fail place.error("{e}") }
+}
+
+// The library warns when it makes a log, which is no news where a new one is wanted.
+type Silence {}
+
+Silence is Log {
+  fn line(self, _line: LogLine) {}
+  fn record(self, _record: LogRecord) {}
+  fn is_enabled(self, _level: LogLevel) -> Bool { false }
+}

@@ -1,0 +1,66 @@
+import system { FakeDisk }
+import ./history { Record }
+import ./stores { StoreError }
+
+with Fs, Disk, FileInfo, FileControl = FakeDisk.new()
+
+fn east() -> Place { Place { root: "data", store: "east", tenant: "acme" } }
+
+fn write(key: Str, value: Text?) -> Writes { Map.of_pairs([(Text(key), value)]) }
+
+test "what was added survives a power cut" {
+  var journal = Journal.create(east(), :blank, 7)
+  journal.add_page(Map.of_pairs([("a", Record { value: "1", version: 3 })]))
+  journal.add_commits([write("b", "2"), write("a", none)])
+  journal.set_role(:owner)
+  _ = take journal
+  Disk.restart(each(0..10))
+
+  (reopened, records) = Journal.open(east())
+  expect reopened.role == :owner and records.latest() == 9
+  expect records.get("a", 8) == Record { value: "1", version: 3 }
+  expect records.page(9, after: none, limit: 9).keys() == ["b"]
+}
+
+test "compacting shrinks the log, and keeps every snapshot from the horizon on" {
+  var journal = Journal.create(east(), :owner, 0), records = Records(0)
+  for round in 0..10 {
+    var writes = Writes()
+    for key in 0..=records_per_checkpoint_page { writes["{key}"] = "round {round}" }
+    journal.add_commits([writes])
+    records.commit(writes)
+  }
+
+  records.forget_before(8)
+  journal.log.set_checkpoint_size(1)
+  journal.compact_if_due(records)
+  _ = take journal
+
+  (reopened, found) = Journal.open(east())
+  expect reopened.role == :owner and found.horizon == 8 and found.latest() == 10
+  for version in 8..=10 {
+    expect found.page(version, none, 9999) == records.page(version, none, 9999)
+  }
+
+  expect not Fs.files.any((_, contents) => contents.contains("round 0"))
+}
+
+test "a damaged log is refused" {
+  var journal = Journal.create(east(), :owner, 0)
+  for value in ["first", "second"] { journal.add_commits([write("a", value)]) }
+  _ = take journal
+  var log = copy Fs.files["data/east/acme/log.0"]
+  log[log.find_bytes("first") else panic("the value is in the log")] = 'w'
+  Fs.files["data/east/acme/log.0"] = log
+
+  expect Journal.open(east()) fails StoreError { store: "east", .. }
+}
+
+test "a copy isn't created over another, until that's removed" {
+  _ = Journal.create(east(), :owner, 0)
+  expect Journal.create(east(), :owner, 0) fails StoreError { .. }
+
+  east().remove()
+  expect Fs.files.is_empty()
+  _ = Journal.create(east(), :owner, 0)
+}

@@ -1,0 +1,60 @@
+// The layout of the data folder. ROOT/STORE/TENANT holds one store's copy of one tenant. There's no
+// catalog beside the stores, so nothing can disagree with what they say themselves.
+import io
+
+// The name of a store or a tenant. It has no capitals, since some disks ignore case.
+pub type Name = Text where is_name(it)
+
+fn is_name(text: Str) -> Bool {
+  text.size > 0 and text.bytes.all(byte => byte is 'a'..='z' | '0'..='9' | '_' | '-')
+}
+
+// A file couldn't be read or written. A write that failed may still have been saved.
+pub data StoreError { store: Name, reason: Text }
+
+// Where a store keeps its copy of a tenant, if it has one.
+pub data Place { root: Path, store: Name, tenant: Name }
+
+// Returns the tenant's place in each store.
+pub fn places(root: Path, tenant: Name) -> List<Place> {
+  io.list_names(root).filter_map(name => Place { root, store: try Name.of(name), tenant })
+}
+
+pub fn Place.folder(self) -> Path { "{@root}/{@store}/{@tenant}" }
+
+pub fn Place.error(self, reason: Str) -> StoreError { StoreError { store: @store, reason } }
+
+pub fn Place.exists(self) -> Bool {
+  io.exists(@folder()) catch e { fail @error("{e}") }
+}
+
+pub fn Place.create(self) {
+  {
+    // The store is made separately, so that its name is synced even if a killed run made it.
+    io.make_folders("{@root}/{@store}")
+    io.make_folders(@folder())
+  } catch e {
+    fail @error("{e}")
+  }
+}
+
+// The folder is renamed first, so that a kill can't leave part of a copy under the tenant's name.
+pub fn Place.remove(self) {
+  @empty_trash()
+  if @exists() {
+    io.rename(@folder(), @trash()) catch e { fail @error("{e}") }
+  }
+
+  @empty_trash()
+}
+
+// Finishes a removal that was interrupted.
+pub fn Place.empty_trash(self) {
+  {
+    if io.exists(@trash()) { io.remove_tree(@trash()) }
+  } catch e {
+    fail @error("{e}")
+  }
+}
+
+fn Place.trash(self) -> Path { "{@root}/{@store}/.trash" }
