@@ -47,6 +47,9 @@ pub fn Records.page(self, snapshot: Version, after: Text?, limit: Int) -> Page {
   page
 }
 
+// Returns the keys that any snapshot has, in order, and perhaps some deleted ones.
+pub fn Records.keys(self) -> List<Text> { @by_key.keys() }
+
 pub fn Records.last_key(self) -> Text? { @by_key.last()?.key }
 
 // Adds a page of the snapshot that these records start from.

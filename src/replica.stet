@@ -1,0 +1,96 @@
+// One store's copy of a tenant, and the transactions that are running there. They have snapshot
+// isolation: each reads the version at which it began, and keeps its writes until it commits.
+import ./history { Version }
+import ./journal { Journal }
+import ./records { Page, Records, Writes }
+import ./roles { Role }
+import ./stores { Name, Place }
+
+pub data Transaction { snapshot: Version, writes: Writes = Map() }
+
+// A record as a transaction sees it. Its own writes have no version yet.
+pub data Seen { value: Text, version: Version? }
+
+pub unique type Replica {
+  journal: Journal,
+  pub readonly records: Records,
+  pub readonly running: Map<Text, Transaction> = Map(),  // by id
+}
+
+pub fn Replica.create(take place: Place, take role: Role, snapshot: Version) -> Replica {
+  Replica { journal: Journal.create(place, role, snapshot), records: Records(snapshot) }
+}
+
+pub fn Replica.open(take place: Place) -> Replica {
+  (journal, records) = Journal.open(place)
+  Replica { journal, records }
+}
+
+pub fn Replica.place(self) -> Place { @journal.place }
+pub fn Replica.store(self) -> Name { @journal.place.store }
+pub fn Replica.role(self) -> Role { @journal.role }
+pub fn Replica.latest(self) -> Version { @records.latest() }
+
+pub fn Replica.begin(edit self, id: Str) {
+  require @role() is :owner and not @running.has(id)
+
+  @running[id] = Transaction { snapshot: @latest() }
+}
+
+pub fn Replica.get(self, id: Str, key: Text) -> Seen? {
+  require @running.has(id)
+
+  transaction = @running[id]
+  if transaction.writes.get(key) is some(written) {
+    return Seen { value: try written, version: none }
+  }
+
+  record = try @records.get(key, transaction.snapshot)
+  Seen { value: record.value, version: record.version }
+}
+
+// Returns every record that the transaction sees, in order of key.
+pub fn Replica.scan(self, id: Str) -> List<(Text, Seen)> {
+  require @running.has(id)
+
+  var keys = @records.keys() + @running[id].writes.keys()
+  keys.sort()
+  keys.dedup()
+  keys.filter_map(key => (key, try @get(id, key)))
+}
+
+pub fn Replica.write(edit self, id: Str, key: Text, take value: Text?) {
+  require @running.has(id)
+
+  @running[id].writes[key] = value
+}
+
+pub fn Replica.end(edit self, id: Str) -> Transaction {
+  require @running.has(id)
+
+  @running.swap_remove(id) else panic("the transaction is running")
+}
+
+// Returns the key of one of these writes whose record has changed here since that version.
+pub fn Replica.find_conflict(self, writes: Writes, since: Version) -> Text? {
+  for key, _ in writes {
+    if @records.has_changed(key, since) { return key }
+  }
+
+  none
+}
+
+pub fn Replica.commit(edit self, take writes: Writes) {
+  @journal.add_commits([writes])
+  @records.commit(writes)
+  @journal.compact_if_due(@records)
+}
+
+// Forgets the snapshots before `needed`, except for those that transactions here are reading.
+pub fn Replica.forget_before(edit self, needed: Version) {
+  require @records.horizon <= needed <= @latest()
+
+  var horizon = needed
+  for _, transaction in @running { horizon = min(horizon, transaction.snapshot) }
+  @records.forget_before(horizon)
+}
