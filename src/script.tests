@@ -1,0 +1,21 @@
+expect parse("") is none
+expect parse("  # put t a 1") is none
+expect parse("begin t1 acme") == :begin("t1", "acme")
+expect parse("delete t1 a/b") == :in_transaction("t1", :write("a/b", none))
+
+test "a value is the rest of its line" {
+  expect parse(" put\tput  put  héllo  # there ")
+    == :in_transaction("put", :write("put", "héllo  # there"))
+}
+
+test "a line that's incomplete, or has too much, is a mistake" {
+  expect parse(each("put t1 theme", "commit", "commit t1 t2", "frobnicate")) fails Mistake { .. }
+}
+
+test "a name can't lead out of the data folder, or differ from another only by case" {
+  expect parse("create acme {each("..", "a/b", ".trash", "East")}") fails Mistake { .. }
+}
+
+test "no line makes the parser panic" (line: List<u8>) {
+  _ = parse(concat([each("", "put t k ").bytes, line])) catch Mistake { .. } { none }
+}
