@@ -19,8 +19,8 @@ pub unique type Journal { pub readonly place: Place, pub readonly role: Role, lo
 
 pub fn Journal.create(take place: Place, take role: Role, snapshot: Version) -> Journal {
   place.create()
-  var log = with Log = Silence {} { open_log(place, _ => false) }
-  append(edit log, place, :start(role, snapshot))
+  var log = open_log(place, _ => false)
+  with Log = Silence {} { append(edit log, place, :start(role, snapshot)) }
   Journal { place, role, log }
 }
 
@@ -86,7 +86,7 @@ fn append(edit log: wal.BlockingLog, place: Place, entry: Entry) {
   log.append(bytes.encode(entry)) catch e { fail place.error("{e}") }
 }
 
-// The library warns when it makes a log, which is no news where a new one is wanted.
+// The library warns at a log's first entry that the log is new, which `create` already knows.
 type Silence {}
 
 Silence is Log {
