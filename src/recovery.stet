@@ -13,7 +13,7 @@ pub fn open_tenant(root: Path, name: Name) -> Tenant? {
     if not place.exists() { continue }
     found = Replica.open(place)
     match found.role() {
-      :blank => place.remove()
+      :blank | :copying(_) | :catching_up(_) => place.remove()
       :owner if owner is none => owner = found
       :owner => fail Inconsistent { tenant: name, reason: "two stores own it" }
     }

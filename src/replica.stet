@@ -86,6 +86,20 @@ pub fn Replica.commit(edit self, take writes: Writes) {
   @journal.compact_if_due(@records)
 }
 
+// Adds a page of a move's snapshot.
+pub fn Replica.load(edit self, page: Page) {
+  @journal.add_page(page)
+  @records.load(page)
+}
+
+// Adds commits that a move's source has already made.
+pub fn Replica.append(edit self, commits: [Writes]) {
+  @journal.add_commits(commits)
+  for writes in commits { @records.commit(writes) }
+}
+
+pub fn Replica.set_role(edit self, role: Role) { @journal.set_role(role) }
+
 // Forgets the snapshots before `needed`, except for those that transactions here are reading.
 pub fn Replica.forget_before(edit self, needed: Version) {
   require @records.horizon <= needed <= @latest()
