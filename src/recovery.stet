@@ -14,6 +14,7 @@ pub fn open_tenant(root: Path, name: Name) -> Tenant? {
     found = Replica.open(place)
     match found.role() {
       :blank | :copying(_) | :catching_up(_) => place.remove()
+      :retired(_) => {}
       :owner if owner is none => owner = found
       :owner => fail Inconsistent { tenant: name, reason: "two stores own it" }
     }

@@ -11,3 +11,4 @@ pub type Role =
   | copying(Plan)      // It's receiving the snapshot.
   | catching_up(Plan)  // It has the whole snapshot, and is receiving later commits.
   | owner              // It accepts new transactions.
+  | retired(to: Name)  // It has handed the tenant over, and only finishes old transactions.

@@ -1,18 +1,49 @@
-// One customer's records and transactions.
+// One customer's records and transactions, and the move that takes them to another store.
+//
+// Until the switch, the destination is only a copy, and every transaction runs at the source. After
+// it, new transactions begin at the destination. Old ones go on reading at the source, whose
+// records never change again, and their commits are checked in both stores and saved at the
+// destination.
 import ./history { Version }
+import ./pacing { Pace }
 import ./replica { Replica, Seen }
-import ./stores { Name }
+import ./roles { Plan }
+import ./stores { Name, Place, StoreError }
+import ./transfer
+
+pub type Move =
+  | idle
+  | sending(destination: Replica)
+  | draining(source: Replica)
+  | stranded(Place)  // This copy isn't the owner, and can't be used. It can only be removed.
 
 pub type Outcome =
   | committed(Version)
   | read_only                         // It wrote nothing, so it needs no version.
   | conflict(key: Text, store: Name)  // It was aborted, as that store has a later change.
 
-pub unique type Tenant { pub readonly owner: Replica, ends_since_sweep: Size = 0 }
+pub table Refusal  | reason: Str {
+  already_there    | "it's already in that store"
+  unfinished_move  | "its last move has to be cleared or canceled first"
+  no_move          | "no move is under way"
+  has_switched     | "the move has already switched"
+  has_not_switched | "the move hasn't switched yet"
+  source_in_use    | "old transactions are still running at the source"
+}
 
-pub fn Tenant.new(take owner: Replica) -> Tenant { Tenant { owner } }
+// A store other than the owner failed, so transactions can go on. After a plain StoreError they
+// can't, because it isn't known what the owner has saved until the tenant is opened again.
+pub data MoveFailed { cause: StoreError }
 
-pub fn Tenant.is_running(self, id: Str) -> Bool { @owner.running.has(id) }
+pub unique type Tenant {
+  pub readonly owner: Replica,
+  pub readonly move: Move,
+  ends_since_sweep: Size = 0,
+}
+
+pub fn Tenant.new(take owner: Replica, take move: Move = :idle) -> Tenant { Tenant { owner, move } }
+
+pub fn Tenant.is_running(self, id: Str) -> Bool { @home(id).running.has(id) }
 
 pub fn Tenant.begin(edit self, id: Str) {
   require not @is_running(id)
@@ -23,25 +54,25 @@ pub fn Tenant.begin(edit self, id: Str) {
 pub fn Tenant.get(self, id: Str, key: Text) -> Seen? {
   require @is_running(id)
 
-  @owner.get(id, key)
+  @home(id).get(id, key)
 }
 
 pub fn Tenant.scan(self, id: Str) -> List<(Text, Seen)> {
   require @is_running(id)
 
-  @owner.scan(id)
+  @home(id).scan(id)
 }
 
 pub fn Tenant.write(edit self, id: Str, key: Text, take value: Text?) {
   require @is_running(id)
 
-  @owner.write(id, key, value)
+  @home(id).write(id, key, value)
 }
 
 pub fn Tenant.rollback(edit self, id: Str) {
   require @is_running(id)
 
-  _ = @owner.end(id)
+  _ = @home(id).end(id)
   @sweep_if_due()
 }
 
@@ -50,7 +81,7 @@ pub fn Tenant.commit(edit self, id: Str) -> Outcome {
   require @is_running(id)
 
   conflict = @find_conflict(id)
-  transaction = @owner.end(id)
+  transaction = @home(id).end(id)
   @sweep_if_due()
   if conflict is some((key, store)) { return :conflict(key, store) }
   if transaction.writes.is_empty() { return :read_only }
@@ -59,11 +90,89 @@ pub fn Tenant.commit(edit self, id: Str) -> Outcome {
   :committed(@owner.latest())
 }
 
+pub fn Tenant.start_move(edit self, store: Name, pace: Pace) {
+  if @move is not :idle { fail Refusal.unfinished_move }
+  if store == @owner.store() { fail Refusal.already_there }
+
+  place = Place { ..@owner.place(), store }
+  plan = Plan { from: @owner.store(), pace }
+  destination = Replica.create(place, :copying(plan), @owner.latest()) catch cause {
+    @move = :stranded(place)
+    fail MoveFailed { cause }
+  }
+
+  @move = :sending(destination)
+}
+
+// Sends one batch, and switches if the lag was small enough.
+pub fn Tenant.advance_move(edit self) {
+  if @move is :draining(_) { fail Refusal.has_switched }
+  :sending(destination) = edit @move else fail Refusal.no_move
+  place = destination.place()
+  is_caught_up = transfer.advance(@owner.records, edit destination) catch cause {
+    @move = :stranded(place)
+    fail MoveFailed { cause }
+  }
+
+  if is_caught_up { @switch(to: place.store) }
+}
+
+// The source's entry decides the switch. It comes first, so that there are never two owners. If a
+// kill comes before the destination's entry, recovery adds that.
+fn Tenant.switch(edit self, to: Name) {
+  @owner.set_role(:retired(to))
+  :sending(destination) =
+    replace(edit @move, :idle) else panic("only a move that's sending switches")
+  @move = :draining(replace(edit @owner, destination))
+  @owner.set_role(:owner)
+}
+
+// Removes the destination's copy.
+pub fn Tenant.cancel_move(edit self) {
+  match @move {
+    :idle => fail Refusal.no_move
+    :sending(destination) => @remove_copy(destination.place())
+    :draining(_) => fail Refusal.has_switched
+    :stranded(place) => @remove_copy(place)
+  }
+}
+
+// Removes the source's copy.
+pub fn Tenant.clear(edit self) {
+  match @move {
+    :idle => fail Refusal.no_move
+    :sending(_) => fail Refusal.has_not_switched
+    :draining(source) if source.running.is_empty() => @remove_copy(source.place())
+    :draining(_) => fail Refusal.source_in_use
+    :stranded(place) => @remove_copy(place)
+  }
+}
+
+fn Tenant.remove_copy(edit self, place: Place) {
+  @move = :stranded(place)
+  place.remove() catch cause { fail MoveFailed { cause } }
+  @move = :idle
+}
+
+// Returns the store where this transaction runs.
+fn Tenant.home(self, id: Str) -> edit Replica {
+  if edit @move is :draining(source) and source.running.has(id) { return source }
+  @owner
+}
+
 fn Tenant.find_conflict(self, id: Str) -> (Text, Name)? {
   require @is_running(id)
 
-  transaction = @owner.running[id]
-  (try @owner.find_conflict(transaction.writes, since: transaction.snapshot), @owner.store())
+  home = @home(id)
+  transaction = home.running[id]
+  if home.find_conflict(transaction.writes, since: transaction.snapshot) is some(key) {
+    return (key, home.store())
+  }
+
+  if @owner.running.has(id) { return none }
+
+  // The source knows the commits up to the switch, and the destination knows those since.
+  (try @owner.find_conflict(transaction.writes, since: home.latest()), @owner.store())
 }
 
 // Forgets the versions that nothing needs. That looks at every running transaction, so it waits
@@ -73,5 +182,13 @@ fn Tenant.sweep_if_due(edit self) {
   if @ends_since_sweep < @owner.running.size { return }
 
   @ends_since_sweep = 0
-  @owner.forget_before(@owner.latest())
+  @owner.forget_before(@oldest_needed_by_move())
+}
+
+fn Tenant.oldest_needed_by_move(self) -> Version {
+  match @move {
+    :sending(destination) => destination.latest()
+    :draining(source) if not source.running.is_empty() => source.latest()
+    :draining(_) | :idle | :stranded(_) => @owner.latest()
+  }
 }

@@ -1,0 +1,78 @@
+import system { FakeDisk }
+
+with Fs, Disk, FileInfo, FileControl = FakeDisk.new()
+
+fn Tenant.save(edit self, key: Text, value: Text?) {
+  @begin("save")
+  @write("save", key, value)
+  expect @commit("save") is :committed(_)
+}
+
+fn Tenant.move_to(edit self, store: Name) {
+  @start_move(store, Pace {})
+  while @move is :sending(_) { @advance_move() }
+}
+
+// The transaction "old" has begun in east, where it sees a.
+fn busy_tenant() -> Tenant {
+  var tenant =
+    Tenant(Replica.create(Place { root: "data", store: "east", tenant: "acme" }, :owner, 0))
+  tenant.save("a", "first")
+  tenant.begin("old")
+  tenant
+}
+
+test "an old transaction keeps its snapshot, and commits after the switch" {
+  var tenant = busy_tenant()
+  tenant.save("a", "second")
+  tenant.move_to("west")
+  tenant.save("a", "third")
+
+  expect tenant.get("old", "a") == Seen { value: "first", version: 1 }
+  expect tenant.clear() fails :source_in_use
+  tenant.write("old", "b", "mine")
+  expect tenant.commit("old") == :committed(4)
+  tenant.clear()
+  expect Fs.files.all((path, _) => path.starts_with("data/west/"))
+}
+
+test "whichever side commits first wins" {
+  var tenant = busy_tenant()
+  tenant.move_to("west")
+  tenant.begin("new")
+  for id in ["old", "new"] { tenant.write(id, "a", id) }
+
+  (first, second) = each(("old", "new"), ("new", "old"))
+  expect tenant.commit(first) == :committed(2)
+  expect tenant.commit(second) == :conflict("a", "west")
+}
+
+test "a deletion before the move's snapshot is a conflict that only the source knows" {
+  var tenant = busy_tenant()
+  tenant.save("a", none)
+  tenant.move_to("west")
+  tenant.write("old", "a", "mine")
+  expect tenant.commit("old") == :conflict("a", "east")
+}
+
+test "the destination remembers a deletion for as long as an old transaction runs" {
+  var tenant = busy_tenant()
+  tenant.move_to("west")
+  tenant.save("a", none)
+  tenant.save("b", "a later commit, which sweeps")
+  tenant.write("old", "a", "mine")
+  expect tenant.commit("old") == :conflict("a", "west")
+}
+
+test "a destination that fails stops the move, and not the transactions" {
+  var tenant = busy_tenant()
+  tenant.start_move("west", Pace {})
+  for _ in 0..each(0, 1) { tenant.advance_move() }
+  Fs.failing_changes = [0]
+  expect tenant.advance_move() fails MoveFailed { .. }
+
+  tenant.write("old", "a", "mine")
+  expect tenant.commit("old") == :committed(2) and tenant.owner.store() == "east"
+  tenant.cancel_move()
+  tenant.move_to("west")
+}
