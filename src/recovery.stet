@@ -1,24 +1,66 @@
 // Opens a tenant from whatever the last run left in the stores, however that run ended.
+import system
 import ./replica { Replica }
-import ./stores { Name }
-import ./tenant { Tenant }
+import ./roles
+import ./stores { Name, Place }
+import ./tenant { Move, Tenant }
 
 // The stores are in a state that no kill can cause, as when one was lost or restored by hand.
 pub data Inconsistent { tenant: Name, reason: Text }
 
 // Returns none if no store has this tenant.
 pub fn open_tenant(root: Path, name: Name) -> Tenant? {
-  var owner: Replica? = none
+  var copies = List<Replica>(), unreadable = List<Place>()
   for place in stores.places(root, name) {
-    if not place.exists() { continue }
-    found = Replica.open(place)
-    match found.role() {
-      :blank | :copying(_) | :catching_up(_) => place.remove()
-      :retired(_) => {}
-      :owner if owner is none => owner = found
-      :owner => fail Inconsistent { tenant: name, reason: "two stores own it" }
+    found = open_copy(place) catch e {
+      Log.line("handover: can't read {name} in {e.store}: {system.unquoted_line(e.reason)}")
+      unreadable.push(place)
+      continue
     }
+
+    if take found is some(opened) { copies.push(opened) }
   }
 
-  Tenant(try owner)
+  if copies.is_empty() and unreadable.is_empty() { return none }
+  if copies.size > 2 {
+    fail Inconsistent { tenant: name, reason: "more than two stores have it" }
+  }
+
+  position = roles.find_owner(copies.map(found => found.standing()))
+    else fail Inconsistent { tenant: name, reason: "there isn't exactly one store that owns it" }
+
+  var owner = copies.remove(position)
+  if owner.role() is not :owner { owner.set_role(:owner) }
+
+  // An owner gives up its role before another store gets it. So a store that can't be read isn't a
+  // second owner, and needn't stop the tenant's transactions.
+  move: Move = match take copies.pop() {
+    some(other) => interrupted_move(owner, other)
+    none => if unreadable.first() is some(place) { :stranded(place) } else { :idle }
+  }
+
+  Tenant(owner, move)
+}
+
+fn open_copy(place: Place) -> Replica? {
+  if not place.exists() {
+    place.empty_trash()
+    return none
+  }
+
+  found = Replica.open(place)
+  if found.role() is not :blank { return found }
+  _ = take found
+  place.remove()
+  none
+}
+
+fn interrupted_move(owner: Replica, take other: Replica) -> Move {
+  if other.role() is :retired(_) and other.latest() <= owner.latest() { return :draining(other) }
+
+  // If the destination was away for a while, the source may have forgotten commits that it lacks.
+  can_resume = other.role() is :copying(plan) | :catching_up(plan)
+    and plan.from == owner.store()
+    and owner.records.horizon <= other.latest() <= owner.latest()
+  if can_resume { :sending(other) } else { :stranded(other.place()) }
 }

@@ -3,7 +3,7 @@
 import ./history { Version }
 import ./journal { Journal }
 import ./records { Page, Records, Writes }
-import ./roles { Role }
+import ./roles { Role, Standing }
 import ./stores { Name, Place }
 
 pub data Transaction { snapshot: Version, writes: Writes = Map() }
@@ -30,6 +30,10 @@ pub fn Replica.place(self) -> Place { @journal.place }
 pub fn Replica.store(self) -> Name { @journal.place.store }
 pub fn Replica.role(self) -> Role { @journal.role }
 pub fn Replica.latest(self) -> Version { @records.latest() }
+
+pub fn Replica.standing(self) -> Standing {
+  Standing { store: @store(), role: @role(), latest: @latest() }
+}
 
 pub fn Replica.begin(edit self, id: Str) {
   require @role() is :owner and not @running.has(id)

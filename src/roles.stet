@@ -1,6 +1,7 @@
 // What a store's copy of a tenant is for.
 import ./pacing { Pace }
 import ./stores { Name }
+import ./history { Version }
 
 // The destination saves this with its copy. So the source writes nothing before the switch, and
 // removing that copy cancels the move.
@@ -12,3 +13,25 @@ pub type Role =
   | catching_up(Plan)  // It has the whole snapshot, and is receiving later commits.
   | owner              // It accepts new transactions.
   | retired(to: Name)  // It has handed the tenant over, and only finishes old transactions.
+
+// What one store says about its copy.
+pub data Standing { store: Name, role: Role, latest: Version }
+
+// Returns the position of the copy that should accept new transactions, if there's exactly one.
+pub fn find_owner(copies: [Standing]) -> Int? {
+  first = try copies.find_where(candidate => is_entitled(candidate, copies))
+  if copies[first + 1..].any(candidate => is_entitled(candidate, copies)) { return none }
+  first
+}
+
+fn is_entitled(candidate: Standing, copies: [Standing]) -> Bool {
+  candidate.role is :owner or copies.any(source => is_half_switched(source, candidate))
+}
+
+// The source has given the tenant up, and the destination hasn't yet saved that it took over.
+fn is_half_switched(source: Standing, destination: Standing) -> Bool {
+  source.role == :retired(destination.store)
+    and destination.role is :catching_up(plan)
+    and plan.from == source.store
+    and destination.latest == source.latest
+}

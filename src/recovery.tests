@@ -1,0 +1,69 @@
+import system { FakeDisk }
+import ./pacing { Pace }
+import ./roles { Plan, Role }
+
+with Fs, Disk, FileInfo, FileControl = FakeDisk.new()
+
+const from_east = Plan { from: "east", pace: Pace {} }
+
+fn place(store: Name) -> Place { Place { root: "data", store, tenant: "acme" } }
+
+fn leave_copy(store: Name, role: Role, latest: Size = 5) {
+  _ = Replica.create(place(store), role, latest)
+}
+
+fn open_acme() -> Tenant { open_tenant("data", "acme") else panic("acme exists") }
+
+test "a switch that was half made is completed" {
+  leave_copy("east", :retired("west"))
+  leave_copy("west", :catching_up(from_east))
+  expect open_acme().move is :draining(source) and source.store() == "east"
+  expect Replica.open(place("west")).role() == :owner
+}
+
+test "a copy that's incomplete, or wasn't chosen, is never made the owner" {
+  leave_copy("east", :retired("west"))
+  match each(0..4) {
+    0 => leave_copy("west", :copying(from_east))
+    1 => leave_copy("west", :catching_up(from_east), latest: 4)
+    2 => leave_copy("north", :catching_up(from_east))
+    else => {}
+  }
+
+  expect open_acme() fails Inconsistent { .. }
+}
+
+test "two owners are refused" {
+  leave_copy("east", :owner)
+  leave_copy("west", :owner)
+  expect open_acme() fails Inconsistent { .. }
+}
+
+test "a move resumes only if the source has every commit that the destination lacks" {
+  latest = each(4, 5, 6)
+  leave_copy("east", :owner)
+  leave_copy("west", :catching_up(from_east), latest)
+  tenant = open_acme()
+  move = tenant.move
+  expect if latest == 5 { move is :sending(_) } else { move is :stranded(_) }
+}
+
+test "a move that had saved nothing is canceled" {
+  leave_copy("east", :owner)
+  place("west").create()
+  expect open_acme().move is :idle and not place("west").exists()
+}
+
+test "a destination that can't be read doesn't stop the owner" {
+  leave_copy("east", :owner)
+  leave_copy("west", :copying(from_east))
+  Fs.denied = ["data/west/acme/log.0"]
+  expect open_acme().move is :stranded(stranded) and stranded.store == "west"
+}
+
+test "an owner that can't be read isn't replaced, or taken for missing" {
+  leave_copy("east", :owner)
+  if each(true, false) { leave_copy("west", :catching_up(from_east)) }
+  Fs.denied = ["data/east/acme/log.0"]
+  expect open_acme() fails Inconsistent { .. }
+}
