@@ -49,9 +49,9 @@ test "a damaged log is refused" {
   var journal = Journal.create(east(), :owner, 0)
   for value in ["first", "second"] { journal.add_commits([write("a", value)]) }
   _ = take journal
-  var log = copy Fs.files["data/east/acme/log.0"]
+  var log = copy Fs.files["data/east/acme.handover/log.0"]
   log[log.find_bytes("first") else panic("the value is in the log")] = 'w'
-  Fs.files["data/east/acme/log.0"] = log
+  Fs.files["data/east/acme.handover/log.0"] = log
 
   expect Journal.open(east()) fails StoreError { store: "east", .. }
 }

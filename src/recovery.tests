@@ -57,13 +57,19 @@ test "a move that had saved nothing is canceled" {
 test "a destination that can't be read doesn't stop the owner" {
   leave_copy("east", :owner)
   leave_copy("west", :copying(from_east))
-  Fs.denied = ["data/west/acme/log.0"]
+  Fs.denied = ["data/west/acme.handover/log.0"]
   expect open_acme().move is :stranded(stranded) and stranded.store == "west"
 }
 
 test "an owner that can't be read isn't replaced, or taken for missing" {
   leave_copy("east", :owner)
   if each(true, false) { leave_copy("west", :catching_up(from_east)) }
-  Fs.denied = ["data/east/acme/log.0"]
+  Fs.denied = ["data/east/acme.handover/log.0"]
   expect open_acme() fails Inconsistent { .. }
+}
+
+test "a folder that only shares the tenant's name is left alone" {
+  Fs.files["data/clients/acme/contract.txt"] = []
+  expect open_tenant("data", "acme") is none
+  expect Fs.files.keys() == ["data/clients/acme/contract.txt"]
 }

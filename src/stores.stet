@@ -1,5 +1,5 @@
-// The layout of the data folder. ROOT/STORE/TENANT holds one store's copy of one tenant. There's no
-// catalog beside the stores, so nothing can disagree with what they say themselves.
+// The layout of the data folder. ROOT/STORE/TENANT.handover holds one store's copy of one tenant.
+// There's no catalog beside the stores, so nothing can disagree with what they say themselves.
 import io
 
 // The name of a store or a tenant. It has no capitals, since some disks ignore case.
@@ -20,7 +20,8 @@ pub fn places(root: Path, tenant: Name) -> List<Place> {
   io.list_names(root).filter_map(name => Place { root, store: try Name.of(name), tenant })
 }
 
-pub fn Place.folder(self) -> Path { "{@root}/{@store}/{@tenant}" }
+// The suffix keeps recovery from taking someone else's folder for an empty copy, and removing it.
+pub fn Place.folder(self) -> Path { "{@root}/{@store}/{@tenant}.handover" }
 
 pub fn Place.error(self, reason: Str) -> StoreError { StoreError { store: @store, reason } }
 
@@ -57,4 +58,4 @@ pub fn Place.empty_trash(self) {
   }
 }
 
-fn Place.trash(self) -> Path { "{@root}/{@store}/.trash" }
+fn Place.trash(self) -> Path { "{@root}/{@store}/.trash.handover" }
