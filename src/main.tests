@@ -1,4 +1,4 @@
-// The command, and transactions on a tenant that stays where it is.
+// These tests run the real main on a simulated machine.
 import server/scenarios { CommandResult, check_all_or_nothing, check_concurrent, write_file }
 import ./transcripts { expect_transcript, run_script }
 
@@ -80,4 +80,119 @@ test "two runs at once act as if one ran after the other" with scenarios {
     write_file("second", "begin t acme\nget t a\nput t a 2\ncommit t")
     check_concurrent("data first", "data second", reads: ["data show"], busy: ["busy"])
   })
+}
+
+// acme is in east at version 1, with the records a, b and c.
+fn with_records(scene: fn()) {
+  with_tenant(() => {
+    expect run_script("begin t acme\nput t a 1\nput t b 1\nput t c 1\ncommit t").exit_code == 0
+    scene()
+  })
+}
+
+test "a move runs beside the script, and transactions run on both sides" with scenarios {
+  transcript = """
+    begin old acme
+    > old: began in east at version 1
+    move acme west batch=2
+    > acme: in east, copying version 1 to west, 0 records so far
+    put old a 2
+    > acme: in east, west is catching up, 0 writes behind
+    begin loser acme
+    > loser: began in east at version 1
+    > acme: in west, 2 old transactions still in east
+    begin new acme
+    > new: began in west at version 1
+    put new b 2
+    commit new
+    > new: committed as version 2
+    get old b
+    > old: b = 1 (version 1)
+    commit old
+    > old: committed as version 3
+    delete loser b
+    commit loser
+    > loser: aborted, b was changed in west
+    > acme: in west, east can be cleared
+    clear acme
+    > acme: in west
+    move acme east
+    > acme: in west, copying version 3 to east, 0 records so far
+    > acme: in west, east is catching up, 0 writes behind
+    > acme: in east, west can be cleared
+    """
+  with_records(() => expect_transcript(transcript))
+}
+
+test "the switch waits until the lag is small enough" with scenarios {
+  transcript = """
+    move acme west lag=1 paused
+    > acme: in east, copying version 1 to west, 0 records so far (paused)
+    begin t acme
+    > t: began in east at version 1
+    put t a 2
+    put t b 2
+    commit t
+    > t: committed as version 2
+    step acme
+    > acme: in east, west is catching up, 2 writes behind (paused)
+    step acme
+    > acme: in east, west is catching up, 0 writes behind (paused)
+    begin t acme
+    > t: began in east at version 2
+    delete t c
+    commit t
+    > t: committed as version 3
+    step acme
+    > acme: in west, east can be cleared
+    """
+  with_records(() => expect_transcript(transcript))
+}
+
+test "after a kill, a move resumes where it was, or is canceled" with scenarios {
+  ending = each(
+    "cancel acme\n> acme: in east",
+    """
+      resume acme
+      > acme: in east, copying version 1 to west, 2 records so far
+      > acme: in east, west is catching up, 0 writes behind
+      pause acme
+      > acme: in east, west is catching up, 0 writes behind (paused)
+      wait acme
+      > acme: in west, east can be cleared
+      """,
+  )
+  status = "status acme\n> acme: in east, copying version 1 to west, 2 records so far (paused)"
+  with_records(() => {
+    expect run_script("move acme west batch=2\nkill").exit_code == 137
+    expect_transcript("{status}\n{ending}")
+  })
+}
+
+test "a refusal leaves the move and the transactions running" with scenarios {
+  transcript = """
+    begin t acme
+    > t: began in east at version 1
+    step acme
+    > acme: refused, no move is under way
+    move acme east
+    > acme: refused, it's already in that store
+    move acme west paused
+    > acme: in east, copying version 1 to west, 0 records so far (paused)
+    clear acme
+    > acme: refused, the move hasn't switched yet
+    wait acme
+    > acme: in east, west is catching up, 0 writes behind
+    > acme: in west, 1 old transaction still in east
+    cancel acme
+    > acme: refused, the move has already switched
+    clear acme
+    > acme: refused, old transactions are still running at the source
+    move acme north
+    > acme: refused, its last move has to be cleared or canceled first
+    commit t
+    > t: committed with no writes
+    > acme: in west, east can be cleared
+    """
+  with_records(() => expect_transcript(transcript, exit_code: 1))
 }

@@ -50,6 +50,8 @@ pub fn Records.page(self, snapshot: Version, after: Text?, limit: Int) -> Page {
 // Returns the keys that any snapshot has, in order, and perhaps some deleted ones.
 pub fn Records.keys(self) -> List<Text> { @by_key.keys() }
 
+pub fn Records.key_count(self) -> Int { @by_key.size }
+
 pub fn Records.last_key(self) -> Text? { @by_key.last()?.key }
 
 // Adds a page of the snapshot that these records start from.

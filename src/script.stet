@@ -1,13 +1,19 @@
 // The language of scripts, which have one statement on each line.
+import ./pacing { BatchSize, Pace }
 import ./stores { Name }
 
 pub type Statement =
   | create(tenant: Name, store: Name)
   | begin(id: Text, tenant: Name)
   | in_transaction(id: Text, Operation)
+  | on_tenant(tenant: Name, Control)
   | kill
 
 pub type Operation = get(key: Text) | scan | write(key: Text, value: Text?) | commit | rollback
+
+pub type Control = move(MoveRequest) | step | wait | pause | resume | cancel | clear | status
+
+pub data MoveRequest { to: Name, pace: Pace = Pace {}, is_paused: Bool = false }
 
 // The script is wrong. It mustn't go on, or it might commit only part of what its author meant.
 pub data Mistake { message: Text }
@@ -17,7 +23,8 @@ pub fn parse(line: [u8]) -> Statement? {
   text = line.utf8() else fail Mistake { message: "the line isn't UTF-8" }
   if text.is_blank() or text.trim_start().starts_with("#") { return none }
 
-  match text.words().list() {
+  words = text.words().list()
+  match words {
     ["create", tenant, store] => :create(parse_name(tenant), parse_name(store))
     ["begin", id, tenant] => :begin(id, parse_name(tenant))
     ["get", id, key] => :in_transaction(id, :get(key))
@@ -26,6 +33,16 @@ pub fn parse(line: [u8]) -> Statement? {
     ["delete", id, key] => :in_transaction(id, :write(key, none))
     ["commit", id] => :in_transaction(id, :commit)
     ["rollback", id] => :in_transaction(id, :rollback)
+    ["move", tenant, store, ..] => {
+      :on_tenant(parse_name(tenant), :move(parse_move(store, options: words[3..])))
+    }
+    ["step", tenant] => :on_tenant(parse_name(tenant), :step)
+    ["wait", tenant] => :on_tenant(parse_name(tenant), :wait)
+    ["pause", tenant] => :on_tenant(parse_name(tenant), :pause)
+    ["resume", tenant] => :on_tenant(parse_name(tenant), :resume)
+    ["cancel", tenant] => :on_tenant(parse_name(tenant), :cancel)
+    ["clear", tenant] => :on_tenant(parse_name(tenant), :clear)
+    ["status", tenant] => :on_tenant(parse_name(tenant), :status)
     ["kill"] => :kill
     else => fail Mistake { message: "this isn't a statement: {text.trim()}" }
   }
@@ -33,6 +50,25 @@ pub fn parse(line: [u8]) -> Statement? {
 
 fn parse_name(word: Str) -> Name {
   Name.of(word) else fail Mistake { message: "a name may only have a-z, 0-9, _ and -: {word}" }
+}
+
+fn parse_move(store: Str, options: [Str]) -> MoveRequest {
+  var request = MoveRequest { to: parse_name(store) }
+  for option in options {
+    (name, digits) = option.cut('=')
+    number = digits?.parse_digits(10)
+    if option == "paused" {
+      request.is_paused = true
+    } else if name == "batch" and number is some(count) and BatchSize.of(count) is some(batch) {
+      request.pace.batch = batch
+    } else if name == "lag" and number is some(count) and Size.of(count) is some(max_lag) {
+      request.pace.max_lag = max_lag
+    } else {
+      fail Mistake { message: "expected batch=N (from 1), lag=N (from 0) or paused: {option}" }
+    }
+  }
+
+  request
 }
 
 fn after_words(text: Str, count: Int) -> Text {

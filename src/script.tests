@@ -19,3 +19,11 @@ test "a name can't lead out of the data folder, or differ from another only by c
 test "no line makes the parser panic" (line: List<u8>) {
   _ = parse(concat([each("", "put t k ").bytes, line])) catch Mistake { .. } { none }
 }
+
+test "a move's options" {
+  request = MoveRequest { to: "west", pace: Pace { batch: 2, max_lag: 0 }, is_paused: true }
+  expect parse("move acme west lag=0 paused batch=2") == :on_tenant("acme", :move(request))
+
+  option = each("batch=0", "lag=-1", "lag", "paused=1", "batch=99999999999999999999")
+  expect parse("move acme west {option}") fails Mistake { .. }
+}

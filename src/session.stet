@@ -1,17 +1,19 @@
 // Runs a script's statements on the tenants, and prints what happens.
 import tasks
+import ./progress
 import ./recovery
 import ./replica { Replica, Seen }
-import ./script { Mistake, Operation, Statement }
-import ./stores { Name, Place }
-import ./tenant { Outcome, Tenant }
+import ./script { Control, Mistake, Operation, Statement }
+import ./stores { Name, Place, StoreError }
+import ./tenant { MoveFailed, Outcome, Refusal, Tenant }
 
 const killed_exit_code: u8 = 137  // what a shell reports for SIGKILL
 
 pub unique type Session {
   root: Path,
-  tenants: Map<Name, Tenant> = Map(),     // those that the script has named so far
+  tenants: Map<Name, Tenant> = Map(),  // those that the script has named so far
   transactions: Map<Text, Name> = Map(),  // the tenant of each that's running
+  moving: Set<Name> = Set(),  // the tenants whose moves take a step after each statement
   pub readonly has_trouble: Bool = false,
 }
 
@@ -22,13 +24,18 @@ pub fn Session.run(edit self, statement: Statement) {
     :create(name, store) => @create(name, store)
     :begin(id, name) => @begin(id, name)
     :in_transaction(id, operation) => @operate(id, operation)
+    :on_tenant(name, control) => @control(name, control)
     :kill => tasks.quit(killed_exit_code)
   }
+
+  for name in @moving.keys() { @advance(name) }
 }
 
-// Rolls back the transactions that the script left running.
+// Rolls back the transactions that the script left running, and waits for the moves that aren't
+// paused.
 pub fn Session.finish(edit self) {
   for id in @transactions.keys().sorted() { @operate(id, :rollback) }
+  for name in @moving.keys() { @wait_for_switch(name) }
 }
 
 // Returns false if there's no such tenant.
@@ -69,6 +76,7 @@ fn Session.operate(edit self, id: Str, operation: Operation) {
   if operation is :commit | :rollback { @transactions.swap_remove(id) }
 
   edit customer = @tenants[name]
+  earlier = progress.phase(customer)
   match operation {
     :get(key) => say(id, describe_record(key, customer.get(id, key)))
     :scan => for (key, seen) in customer.scan(id) { say(id, describe_record(key, seen)) }
@@ -79,6 +87,76 @@ fn Session.operate(edit self, id: Str, operation: Operation) {
       say(id, "rolled back")
     }
   }
+
+  if progress.phase(customer) != earlier { @show_status(name) }
+}
+
+fn Session.control(edit self, name: Name, control: Control) {
+  @open(name)
+  @try_control(name, control) catch failure {
+    match failure {
+      Refusal(refusal) => @report_trouble(name, "refused, {refusal.reason}")
+      MoveFailed(e) => @report_failed_move(name, e)
+      StoreError(e) => fail e
+    }
+  }
+}
+
+fn Session.try_control(edit self, name: Name, control: Control) {
+  if control is :step | :pause { @tenants[name].check_sending() }
+  match control {
+    :move(request) => {
+      @tenants[name].start_move(request.to, request.pace)
+      if not request.is_paused { @resume(name) }
+    }
+    :step => @step(name)
+    :wait => {
+      @resume(name)
+      if @moving.has(name) { return @wait_for_switch(name) }
+    }
+    :pause => @moving.swap_remove(name)
+    :resume => @resume(name)
+    :cancel => {
+      @moving.swap_remove(name)
+      @tenants[name].cancel_move()
+    }
+    :clear => @tenants[name].clear()
+    :status => {}
+  }
+
+  @show_status(name)
+}
+
+// After a kill, nobody knows whether a move had switched. So it's fine to resume one that had.
+fn Session.resume(edit self, name: Name) {
+  if @tenants[name].move is :sending(_) { @moving.add(name) }
+}
+
+fn Session.wait_for_switch(edit self, name: Name) {
+  while @moving.has(name) { @advance(name) }
+}
+
+fn Session.step(edit self, name: Name) {
+  @tenants[name].advance_move()
+  if @tenants[name].move is not :sending(_) { @moving.swap_remove(name) }
+}
+
+// Takes a step in the background, which is only reported if it starts a new phase.
+fn Session.advance(edit self, name: Name) {
+  earlier = progress.phase(@tenants[name])
+  @step(name) catch MoveFailed(e) { return @report_failed_move(name, e) }
+  if progress.phase(@tenants[name]) != earlier { @show_status(name) }
+}
+
+fn Session.show_status(self, name: Name) {
+  is_paused = @tenants[name].move is :sending(_) and not @moving.has(name)
+  say(name, progress.describe(@tenants[name]) + if is_paused { " (paused)" } else { "" })
+}
+
+fn Session.report_failed_move(edit self, name: Name, failure: MoveFailed) {
+  @moving.swap_remove(name)
+  @report_trouble(name, "store {failure.cause.store} failed, {failure.cause.reason}")
+  @show_status(name)
 }
 
 // The script goes on after this, so that running transactions aren't lost.

@@ -104,10 +104,17 @@ pub fn Tenant.start_move(edit self, store: Name, pace: Pace) {
   @move = :sending(destination)
 }
 
+pub fn Tenant.check_sending(self) {
+  match @move {
+    :sending(_) => {}
+    :draining(_) => fail Refusal.has_switched
+    :idle | :stranded(_) => fail Refusal.no_move
+  }
+}
+
 // Sends one batch, and switches if the lag was small enough.
 pub fn Tenant.advance_move(edit self) {
-  if @move is :draining(_) { fail Refusal.has_switched }
-  :sending(destination) = edit @move else fail Refusal.no_move
+  :sending(destination) = edit @move else panic("only a move that's sending advances")
   place = destination.place()
   is_caught_up = transfer.advance(@owner.records, edit destination) catch cause {
     @move = :stranded(place)
@@ -137,12 +144,16 @@ pub fn Tenant.cancel_move(edit self) {
   }
 }
 
+pub fn Tenant.can_clear_source(self) -> Bool {
+  @move is :draining(source) and source.running.is_empty()
+}
+
 // Removes the source's copy.
 pub fn Tenant.clear(edit self) {
   match @move {
     :idle => fail Refusal.no_move
     :sending(_) => fail Refusal.has_not_switched
-    :draining(source) if source.running.is_empty() => @remove_copy(source.place())
+    :draining(source) if @can_clear_source() => @remove_copy(source.place())
     :draining(_) => fail Refusal.source_in_use
     :stranded(place) => @remove_copy(place)
   }
