@@ -1,5 +1,8 @@
 // These tests run the real main on a simulated machine.
-import server/scenarios { CommandResult, check_all_or_nothing, check_concurrent, write_file }
+import server/scenarios {
+  CommandResult, check_all_or_nothing, check_concurrent, power_loss, read_file_bytes, run_command,
+  write_file,
+}
 import ./transcripts { expect_transcript, run_script }
 
 fn with_tenant(scene: fn()) {
@@ -195,4 +198,93 @@ test "a refusal leaves the move and the transactions running" with scenarios {
     > acme: in west, east can be cleared
     """
   with_records(() => expect_transcript(transcript, exit_code: 1))
+}
+
+// Copies each store to a data folder of its own, and returns those that accept a transaction there.
+fn accepting_stores(folder: Str) -> List<Str> {
+  ["east", "west"].filter(store => {
+    for file in ["log.0", "log.1"] {
+      path = "{store}/acme.handover/{file}"
+      if read_file_bytes("data/{path}") is some(saved) {
+        write_file("{folder}-{store}/{path}", saved)
+      }
+    }
+
+    run_command("{folder}-{store}", input: "begin t acme").exit_code == 0
+  })
+}
+
+// It commits during the copy, during the catch-up, and from each side after the switch.
+const busy_move = """
+  begin old acme
+  put old a 5
+  put old d 5
+  move acme west batch=2 lag=1 paused
+  step acme
+  begin t acme
+  put t b 2
+  put t c 2
+  commit t
+  step acme
+  step acme
+  begin t acme
+  delete t c
+  commit t
+  step acme
+  begin t acme
+  put t b 4
+  commit t
+  commit old
+  clear acme
+  """
+
+table busy_move_records(version: Int) -> Str {
+  1    => "a = 1 (version 1), b = 1 (version 1), c = 1 (version 1)"
+  2    => "a = 1 (version 1), b = 2 (version 2), c = 2 (version 2)"
+  3    => "a = 1 (version 1), b = 2 (version 2)"
+  4    => "a = 1 (version 1), b = 4 (version 4)"
+  else => "a = 5 (version 5), b = 4 (version 4), d = 5 (version 5)"
+}
+
+fn saved_records() -> Text {
+  lines = run_command("data show").stdout.lines().filter(line => line.contains(" = "))
+  lines.map(line => line.trim_prefix("r: ")).join(", ")
+}
+
+test "whatever fails in a move, one store accepts transactions, with every commit" with scenarios {
+  set_time_limit(120s)
+  choice = each("wait", "cancel")
+  with_records(() => {
+    printed = simulate(() => run_script(busy_move)).stdout
+    expect accepting_stores("before-recovery").size <= 1
+
+    // One more commit may have been saved just before it could be reported.
+    reported = 1 + printed.count("committed as")
+    records = saved_records()
+    expect records == busy_move_records(reported) or records == busy_move_records(reported + 1)
+    expect not printed.contains("aborted")
+    owners = accepting_stores("after-recovery")
+    expect owners.size == 1
+    if printed.contains("acme: in west") { expect owners == ["west"] }
+
+    _ = run_script("{choice} acme\nclear acme")
+    power_loss()
+    expect saved_records() == records
+    [owner] = accepting_stores("at-the-end") else panic("there isn't exactly one owner")
+    expect_transcript("status acme\n> acme: in {owner}")
+    if choice == "cancel" { expect owners == [owner] }
+  })
+}
+
+test "whatever fails, a copy is created or removed whole" with scenarios {
+  (setup, statement) = each(
+    ("", "create beta west"),
+    ("move acme west paused\nstep acme", "cancel acme"),
+    ("move acme west", "clear acme"),
+  )
+  with_records(() => {
+    expect run_script(setup).exit_code == 0
+    write_file("status", "status acme\nstatus beta")
+    check_all_or_nothing("data", statement, reads: ["data status", "data show"])
+  })
 }
