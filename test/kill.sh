@@ -1,0 +1,34 @@
+#!/bin/sh
+# Kills the built program, $PROGRAM, while it moves a busy tenant back and forth on a real disk.
+set -eu
+
+# Prints a script with no end. The commit with version n sets both a and b to n.
+busy_script() {
+  awk -v version="$1" 'BEGIN {
+    for (;;) {
+      version++
+      print "begin t acme\nput t a " version
+      if (version % 3 == 0) {
+        print "resume acme\nclear acme\nmove acme " (version % 2 ? "east" : "west") " batch=1"
+      }
+      print "put t b " version "\ncommit t"
+    }
+  }'
+}
+
+printf 'create acme east\nbegin t acme\nput t a 1\nput t b 1\ncommit t\n' | "$PROGRAM" data > out
+version=1
+for delay in $(seq 11 50); do
+  busy_script "$version" | "$PROGRAM" data > out &
+  sleep "0.0$delay"
+  kill -9 $!
+  wait
+
+  reported=$((version + $(grep -c 'committed as' out || true)))
+  printf 'begin r acme\nscan r\n' | "$PROGRAM" data > found
+  version=$(sed -n 's/^r: began in .* at version //p' found)
+  echo "$reported commits were reported, and $version were found"
+  [ "$version" -eq "$reported" ] || [ "$version" -eq $((reported + 1)) ]
+  grep -qxF "r: a = $version (version $version)" found
+  grep -qxF "r: b = $version (version $version)" found
+done
