@@ -200,6 +200,16 @@ test "a refusal leaves the move and the transactions running" with scenarios {
   with_records(() => expect_transcript(transcript, exit_code: 1))
 }
 
+test "a tenant that's in use stays open, however many others are opened" with scenarios {
+  others = List.filled_by(40, number => "create tenant{number} north").join("\n")
+  move = each("", "move acme west\nwait acme")
+  with_records(() => {
+    ended = run_script("begin t acme\nput t a 2\n{move}\n{others}\nstatus tenant0\ncommit t")
+    expect ended.exit_code == 0
+    expect ended.stdout.contains("tenant0: in north\nt: committed as version 2\n")
+  })
+}
+
 // Copies each store to a data folder of its own, and returns those that accept a transaction there.
 fn accepting_stores(folder: Str) -> List<Str> {
   ["east", "west"].filter(store => {

@@ -9,9 +9,12 @@ import ./tenant { MoveFailed, Outcome, Refusal, Tenant }
 
 const killed_exit_code: u8 = 137  // what a shell reports for SIGKILL
 
+// Each open tenant holds files open, so beyond this many the idle ones are closed.
+const tenants_kept_open = 32
+
 pub unique type Session {
   root: Path,
-  tenants: Map<Name, Tenant> = Map(),  // those that the script has named so far
+  tenants: Map<Name, Tenant> = Map(),  // those that are open
   transactions: Map<Text, Name> = Map(),  // the tenant of each that's running
   moving: Set<Name> = Set(),  // the tenants whose moves take a step after each statement
   pub readonly has_trouble: Bool = false,
@@ -40,10 +43,12 @@ pub fn Session.finish(edit self) {
 
 // Returns false if there's no such tenant.
 fn Session.try_open(edit self, name: Name) -> Bool {
-  if not @tenants.has(name) {
-    @tenants[name] = recovery.open_tenant(@root, name) else return false
+  if @tenants.has(name) { return true }
+  if @tenants.size >= tenants_kept_open {
+    @tenants.retain((other, customer) => customer.has_transactions() or @moving.has(other))
   }
 
+  @tenants[name] = recovery.open_tenant(@root, name) else return false
   true
 }
 

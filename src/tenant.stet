@@ -45,6 +45,10 @@ pub fn Tenant.new(take owner: Replica, take move: Move = :idle) -> Tenant { Tena
 
 pub fn Tenant.is_running(self, id: Str) -> Bool { @home(id).running.has(id) }
 
+pub fn Tenant.has_transactions(self) -> Bool {
+  @owner.running.size > 0 or (@move is :draining(source) and source.running.size > 0)
+}
+
 pub fn Tenant.begin(edit self, id: Str) {
   require not @is_running(id)
 
