@@ -13,6 +13,17 @@ data Change {
 }
 
 pub type History { changes: List<Change> = [] }
+  claim every later in 0..@changes.size {
+    every earlier in 0..later { @changes[earlier].version < @changes[later].version }
+  }
+
+// A commit that wrote `value` as this version leaves this record.
+pub spec fn is_written(record: Record?, value: Text?, version: Int) -> Bool {
+  match record {
+    some(found) => value == found.value and found.version == version
+    none => value is none
+  }
+}
 
 pub fn History.new() -> History { History {} }
 
@@ -28,17 +39,33 @@ pub fn History.at(self, snapshot: Version) -> Record? {
 
 pub fn History.add(edit self, version: Version, take value: Text?) {
   require version > @last_changed()
+  claim @last_changed() == version
+  claim every snapshot: Version {
+    if snapshot < version {
+      @at(snapshot) == (old self).at(snapshot)
+    } else {
+      is_written(@at(snapshot), old value, version)
+    }
+  }
 
   @changes.push(Change { version, value })
 }
 
 // Drops the changes that no snapshot from `horizon` on can see.
 pub fn History.forget_before(edit self, horizon: Version) {
+  claim max(@last_changed(), horizon) == max((old self).last_changed(), horizon)
+  claim every snapshot: Version {
+    if snapshot >= horizon { @at(snapshot) == (old self).at(snapshot) }
+  }
+
   count = @count_through(horizon)
   is_visible = count > 0 and @changes[count - 1].value is not none
   @changes.remove_range(0, if is_visible { count - 1 } else { count })
 }
 
 fn History.count_through(self, snapshot: Version) -> Int {
+  claim 0 <= result <= @changes.size
+  claim every index, change in @changes { (index < result) == (change.version <= snapshot) }
+
   @changes.partition_point(change => change.version <= snapshot)
 }

@@ -1,6 +1,6 @@
 // A tenant's records in memory, readable at any snapshot from `horizon` to `latest()`.
 import sorted { SortedMap }
-import ./history { History, Record, Version }
+import ./history { History, Record, Version, is_written }
 
 // The new value of each record that a transaction wrote, or none where it deleted one.
 pub type Writes = Map<Text, Text?>
@@ -8,12 +8,36 @@ pub type Writes = Map<Text, Text?>
 // Some of a snapshot's records, in order of key.
 pub type Page = Map<Text, Record>
 
+type Histories = SortedMap<Text, History>
+
 pub type Records {
-  by_key: SortedMap<Text, History> = SortedMap.new(),
+  by_key: Histories = SortedMap.new(),
   pub readonly horizon: Version,
   // The commits after the horizon. A move catches up from them, and they say which records have
   // versions to forget when the horizon advances.
   recent: List<Writes> = [],
+}
+  claim @by_key.is_valid() and @horizon + @recent.size <= 1 << 56
+  claim every key: Text { last_changed(@by_key, key) <= @horizon + @recent.size }
+  // Each recent commit leads from one snapshot to the next.
+  claim every index, writes in @recent {
+    every key: Text { follows(@by_key, key, writes, @horizon + index + 1) }
+  }
+
+spec fn last_changed(by_key: Histories, key: Text) -> Int {
+  if by_key.get(key) is some(changes) { changes.last_changed() } else { 0 }
+}
+
+spec fn record_at(by_key: Histories, key: Text, snapshot: Version) -> Record? {
+  if by_key.get(key) is some(changes) { changes.at(snapshot) } else { none }
+}
+
+// The record at this version is what these writes make of the version before.
+spec fn follows(by_key: Histories, key: Text, writes: Writes, version: Int) -> Bool {
+  1 <= version <= 1 << 56 and match writes.get(key) {
+    some(value) => is_written(record_at(by_key, key, version), value, version)
+    none => record_at(by_key, key, version) == record_at(by_key, key, version - 1)
+  }
 }
 
 // Starts with no records at this version. `load` fills in those that the snapshot had.
@@ -29,17 +53,51 @@ pub fn Records.has_changed(self, key: Text, since: Version) -> Bool {
   @by_key.get(key) is some(changes) and changes.last_changed() > since
 }
 
+pub spec fn Records.follows(self, key: Text, writes: Writes, version: Int) -> Bool {
+  follows(@by_key, key, writes, version)
+}
+
 pub fn Records.commits_after(self, version: Version) -> [Writes] {
   require @horizon <= version <= @latest()
+  claim result.size == @latest() - version
+  claim every index, writes in result {
+    every key: Text { @follows(key, writes, version + index + 1) }
+  }
 
   @recent[version - @horizon..]
 }
 
+pub spec fn is_after(key: Text, cursor: Text?) -> Bool {
+  if cursor is some(last) { last < key } else { true }
+}
+
 // Returns the snapshot's first `limit` records whose keys come after `after`.
 pub fn Records.page(self, snapshot: Version, after: Text?, limit: Int) -> Page {
+  claim every key, record in result { @get(key, snapshot) == record }
+
+  // It skips no record, up to its last one, or up to the end if it isn't full.
+  claim every key: Text {
+    if is_after(key, after) and (result.size < limit or any later, _ in result { key <= later }) {
+      result.get(key) == @get(key, snapshot)
+    }
+  }
+
   var page = Page()
   entries = if after is some(key) { @by_key.iter().greater_than(key) } else { @by_key.iter() }
   for entry in entries {
+    invariant _rest.is_valid() and not _rest.is_reversed()
+    invariant every left in _rest.entries() { @by_key.get(left.key) == left.value }
+    invariant every key, record in page { @get(key, snapshot) == record }
+    invariant every key, _ in page {
+      every left in _rest.entries() { key < left.key }
+    }
+
+    invariant every key: Text {
+      if is_after(key, after) {
+        page.get(key) == @get(key, snapshot) or any left in _rest.entries() { left.key == key }
+      }
+    }
+
     if page.size == limit { break }
     if entry.value.at(snapshot) is some(record) { page[entry.key] = record }
   }
@@ -52,34 +110,132 @@ pub fn Records.keys(self) -> List<Text> { @by_key.keys() }
 
 pub fn Records.key_count(self) -> Int { @by_key.size }
 
-pub fn Records.last_key(self) -> Text? { @by_key.last()?.key }
+pub spec fn Records.has(self, key: Text) -> Bool { @by_key.has(key) }
+
+pub fn Records.last_key(self) -> Text? {
+  claim if result is some(last) { @has(last) }
+  claim every key: Text {
+    if @has(key) { result is some(last) and key <= last }
+  }
+
+  @by_key.last()?.key
+}
 
 // Adds a page of the snapshot that these records start from.
 pub fn Records.load(edit self, page: Page) {
+  require @latest() == @horizon
+  require every _, record in page { record.version <= @horizon }
+  claim @horizon == old @horizon and @latest() == @horizon
+  claim every key: Text { @has(key) == ((old self).has(key) or page.has(key)) }
+  claim every key: Text {
+    @get(key, @horizon) == (page.get(key) else (old self).get(key, @horizon))
+  }
+
   for key, record in page {
-    @by_key.get_or_insert(key, History()).add(record.version, record.value)
+    invariant @by_key.is_valid()
+    invariant every other: Text {
+      if page.has(other) and not _rest.has(other) {
+        record_at(@by_key, other, @horizon) == page.get(other)
+          and last_changed(@by_key, other) <= @horizon
+      } else {
+        @by_key.get(other) == (old @by_key).get(other)
+      }
+    }
+
+    add_version(edit @by_key, key, record.version, record.value)
   }
 }
 
 pub fn Records.commit(edit self, take writes: Writes) {
-  version = @latest() + 1
-  for key, value in writes { @by_key.get_or_insert(key, History()).add(version, value) }
+  claim @horizon == old @horizon and @latest() == (old self).latest() + 1
+  claim every key: Text {
+    every snapshot in 0..@latest() {
+      @get(key, snapshot) == (old self).get(key, snapshot)
+        and @has_changed(key, snapshot)
+          == ((old self).has_changed(key, snapshot) or (old writes).has(key))
+    }
+  }
+
+  claim every key: Text { @follows(key, old writes, @latest()) }
+
+  version: Version = @latest() + 1
+  for key, value in writes {
+    invariant @by_key.is_valid()
+    invariant every other: Text {
+      if writes.has(other) and not _rest.has(other) {
+        last_changed(@by_key, other) == version and follows(@by_key, other, writes, version)
+      } else {
+        @by_key.get(other) == (old @by_key).get(other)
+      }
+    }
+
+    invariant every other: Text {
+      every snapshot in 0..version {
+        record_at(@by_key, other, snapshot) == record_at(old @by_key, other, snapshot)
+      }
+    }
+
+    add_version(edit @by_key, key, version, value)
+  }
+
   @recent.push(writes)
 }
 
 // Gives up the snapshots that are older than `horizon`.
 pub fn Records.forget_before(edit self, horizon: Version) {
   require @horizon <= horizon <= @latest()
+  claim @horizon == horizon and @latest() == (old self).latest()
+  claim every key: Text {
+    every snapshot in horizon..=@latest() {
+      @get(key, snapshot) == (old self).get(key, snapshot)
+        and @has_changed(key, snapshot) == (old self).has_changed(key, snapshot)
+    }
+  }
 
   count = horizon - @horizon
   for writes in @recent[..count] {
+    invariant @by_key.is_valid() and agree_from(horizon, @by_key, old @by_key)
+
     for key, _ in writes {
-      edit changes = @by_key.get(key) else continue
-      changes.forget_before(horizon)
-      if changes.is_empty() { _ = @by_key.remove(key) }
+      invariant @by_key.is_valid() and agree_from(horizon, @by_key, old @by_key)
+
+      forget_versions(edit @by_key, key, horizon)
     }
   }
 
   @recent.remove_range(0, count)
   @horizon = horizon
+}
+
+fn add_version(edit by_key: Histories, key: Text, version: Version, value: Text?) {
+  proved require by_key.is_valid()
+  claim by_key.is_valid() and by_key.has(key) and last_changed(by_key, key) == version
+  claim every other: Text { other == key or by_key.get(other) == (old by_key).get(other) }
+  claim every snapshot: Version {
+    if snapshot < version {
+      record_at(by_key, key, snapshot) == record_at(old by_key, key, snapshot)
+    } else {
+      is_written(record_at(by_key, key, snapshot), value, version)
+    }
+  }
+
+  by_key.get_or_insert(key, History()).add(version, value)
+}
+
+fn forget_versions(edit by_key: Histories, key: Text, horizon: Version) {
+  proved require by_key.is_valid()
+  claim by_key.is_valid() and agree_from(horizon, by_key, old by_key)
+
+  edit changes = by_key.get(key) else return
+  changes.forget_before(horizon)
+  if changes.is_empty() { _ = by_key.remove(key) }
+}
+
+spec fn agree_from(horizon: Version, a: Histories, b: Histories) -> Bool {
+  every key: Text {
+    max(last_changed(a, key), horizon) == max(last_changed(b, key), horizon)
+      and every snapshot: Version {
+        if snapshot >= horizon { record_at(a, key, snapshot) == record_at(b, key, snapshot) }
+      }
+  }
 }
