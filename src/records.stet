@@ -181,6 +181,26 @@ pub fn Records.commit(edit self, take writes: Writes) {
   @recent.push(writes)
 }
 
+// These records are the source's, as they were at this copy's latest version.
+pub spec fn Records.is_copy_of(self, source: Records) -> Bool {
+  every key: Text { @get(key, @latest()) == source.get(key, @latest()) }
+}
+
+// Makes the source's next `count` commits.
+pub fn Records.catch_up(edit self, source: Records, count: Size) {
+  require source.horizon <= @latest() <= source.latest() - count
+  claim @latest() == (old self).latest() + count
+  claim if (old self).is_copy_of(source) { @is_copy_of(source) }
+
+  backlog = source.commits_after(@latest())
+  for index in 0..count {
+    invariant @latest() == (old self).latest() + index
+    invariant if (old self).is_copy_of(source) { @is_copy_of(source) }
+
+    @commit(backlog[index])
+  }
+}
+
 // Gives up the snapshots that are older than `horizon`.
 pub fn Records.forget_before(edit self, horizon: Version) {
   require @horizon <= horizon <= @latest()

@@ -59,8 +59,7 @@ fn interrupted_move(owner: Replica, take other: Replica) -> Move {
   if other.role() is :retired(_) and other.latest() <= owner.latest() { return :draining(other) }
 
   // If the destination was away for a while, the source may have forgotten commits that it lacks.
-  can_resume = other.role() is :copying(plan) | :catching_up(plan)
-    and plan.from == owner.store()
+  can_resume = other.role().source() == owner.store()
     and owner.records.horizon <= other.latest() <= owner.latest()
   if can_resume { :sending(other) } else { :stranded(other.place()) }
 }

@@ -16,6 +16,10 @@ pub unique type Replica {
   pub readonly records: Records,
   pub readonly running: Map<Text, Transaction> = Map(),  // by id
 }
+  // No snapshot is forgotten while a transaction reads it.
+  claim every _, transaction in @running {
+    @records.horizon <= transaction.snapshot <= @records.latest()
+  }
 
 pub fn Replica.create(take place: Place, take role: Role, snapshot: Version) -> Replica {
   Replica { journal: Journal.create(place, role, snapshot), records: Records(snapshot) }
@@ -77,6 +81,11 @@ pub fn Replica.end(edit self, id: Str) -> Transaction {
 
 // Returns the key of one of these writes whose record has changed here since that version.
 pub fn Replica.find_conflict(self, writes: Writes, since: Version) -> Text? {
+  claim if result is some(key) { writes.has(key) and @records.has_changed(key, since) }
+  claim if result is none {
+    every key, _ in writes { not @records.has_changed(key, since) }
+  }
+
   for key, _ in writes {
     if @records.has_changed(key, since) { return key }
   }
@@ -96,10 +105,10 @@ pub fn Replica.load(edit self, page: Page) {
   @records.load(page)
 }
 
-// Adds commits that a move's source has already made.
-pub fn Replica.append(edit self, commits: [Writes]) {
-  @journal.add_commits(commits)
-  for writes in commits { @records.commit(writes) }
+// Adds the next `count` of the commits that a move's source has made.
+pub fn Replica.catch_up(edit self, source: Records, count: Size) {
+  @journal.add_commits(source.commits_after(@latest())[..count])
+  @records.catch_up(source, count)
 }
 
 pub fn Replica.set_role(edit self, role: Role) { @journal.set_role(role) }

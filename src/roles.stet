@@ -14,6 +14,11 @@ pub type Role =
   | owner              // It accepts new transactions.
   | retired(to: Name)  // It has handed the tenant over, and only finishes old transactions.
 
+// Returns the store that a destination is receiving from.
+pub fn Role.source(self) -> Name? {
+  if self is :copying(plan) | :catching_up(plan) { plan.from } else { none }
+}
+
 // What one store says about its copy.
 pub data Standing { store: Name, role: Role, latest: Version }
 

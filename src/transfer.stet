@@ -3,9 +3,35 @@
 import ./records { Records }
 import ./replica { Replica }
 
+// What the destination has so far is right, and has no gaps.
+pub spec fn is_faithful(source: Records, destination: Replica) -> Bool {
+  if destination.role() is not :copying(_) { return destination.records.is_copy_of(source) }
+
+  snapshot = destination.latest()
+  every key: Text {
+    every copied: Text {
+      if destination.records.has(copied) and key <= copied {
+        destination.records.get(key, snapshot) == source.get(key, snapshot)
+      }
+    }
+  }
+}
+
 // Returns true if the destination now has every commit. The caller then has to switch before the
 // source makes another.
 pub fn advance(source: Records, edit destination: Replica) -> Bool {
+  claim if is_faithful(source, old destination) { is_faithful(source, destination) }
+  claim if succeeds and result {
+    destination.role() is :catching_up(_) and destination.latest() == source.latest()
+  }
+
+  claim (old destination).latest()
+    <= destination.latest()
+    <= max((old destination).latest(), source.latest())
+  claim destination.store() == (old destination).store()
+    and identical(destination.running, (old destination).running)
+  claim destination.role().source() == (old destination).role().source()
+
   match destination.role() {
     :copying(plan) => {
       last_key = destination.records.last_key()
@@ -20,7 +46,7 @@ pub fn advance(source: Records, edit destination: Replica) -> Bool {
 
       // Even an empty backlog is written, so that the source never gives way to a store that has
       // stopped working.
-      destination.append(if decision is :send(count) { backlog[..count] } else { backlog })
+      destination.catch_up(source, if decision is :send(count) { count } else { backlog.size })
       decision is :switch
     }
     else => panic("a destination is copying or catching up")
