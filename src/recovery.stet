@@ -12,6 +12,8 @@ pub data Inconsistent { tenant: Name, reason: Text }
 pub fn open_tenant(root: Path, name: Name) -> Tenant? {
   var copies = List<Replica>(), unreadable = List<Place>()
   for place in stores.places(root, name) {
+    invariant every opened in copies { opened.running.is_empty() }
+
     found = open_copy(place) catch e {
       Log.line("handover: can't read {name} in {e.store}: {system.unquoted_line(e.reason)}")
       unreadable.push(place)

@@ -11,6 +11,12 @@ pub data Transaction { snapshot: Version, writes: Writes = Map() }
 // A record as a transaction sees it. Its own writes have no version yet.
 pub data Seen { value: Text, version: Version? }
 
+pub fn Transaction.get(self, records: Records, key: Text) -> Seen? {
+  if @writes.get(key) is some(written) { return Seen { value: try written, version: none } }
+  record = try records.get(key, @snapshot)
+  Seen { value: record.value, version: record.version }
+}
+
 pub unique type Replica {
   journal: Journal,
   pub readonly records: Records,
@@ -39,26 +45,20 @@ pub fn Replica.standing(self) -> Standing {
   Standing { store: @store(), role: @role(), latest: @latest() }
 }
 
-pub fn Replica.begin(edit self, id: Str) {
+pub fn Replica.begin(edit self, id: Text) {
   require @role() is :owner and not @running.has(id)
 
   @running[id] = Transaction { snapshot: @latest() }
 }
 
-pub fn Replica.get(self, id: Str, key: Text) -> Seen? {
+pub fn Replica.get(self, id: Text, key: Text) -> Seen? {
   require @running.has(id)
 
-  transaction = @running[id]
-  if transaction.writes.get(key) is some(written) {
-    return Seen { value: try written, version: none }
-  }
-
-  record = try @records.get(key, transaction.snapshot)
-  Seen { value: record.value, version: record.version }
+  @running[id].get(@records, key)
 }
 
 // Returns every record that the transaction sees, in order of key.
-pub fn Replica.scan(self, id: Str) -> List<(Text, Seen)> {
+pub fn Replica.scan(self, id: Text) -> List<(Text, Seen)> {
   require @running.has(id)
 
   var keys = @records.keys() + @running[id].writes.keys()
@@ -67,13 +67,13 @@ pub fn Replica.scan(self, id: Str) -> List<(Text, Seen)> {
   keys.filter_map(key => (key, try @get(id, key)))
 }
 
-pub fn Replica.write(edit self, id: Str, key: Text, take value: Text?) {
+pub fn Replica.write(edit self, id: Text, key: Text, take value: Text?) {
   require @running.has(id)
 
   @running[id].writes[key] = value
 }
 
-pub fn Replica.end(edit self, id: Str) -> Transaction {
+pub fn Replica.end(edit self, id: Text) -> Transaction {
   require @running.has(id)
 
   @running.swap_remove(id) else panic("the transaction is running")

@@ -66,7 +66,7 @@ fn Session.create(edit self, name: Name, store: Name) {
   say(name, "created in {store}")
 }
 
-fn Session.begin(edit self, id: Str, name: Name) {
+fn Session.begin(edit self, id: Text, name: Name) {
   if @transactions.has(id) { fail Mistake { message: "{id} is already running" } }
   @open(name)
   @transactions[id] = name
@@ -76,7 +76,7 @@ fn Session.begin(edit self, id: Str, name: Name) {
   say(id, "began in {customer.owner.store()} at version {customer.owner.latest()}")
 }
 
-fn Session.operate(edit self, id: Str, operation: Operation) {
+fn Session.operate(edit self, id: Text, operation: Operation) {
   name = @transactions.get(id) else fail Mistake { message: "{id} isn't running" }
   if operation is :commit | :rollback { @transactions.swap_remove(id) }
 

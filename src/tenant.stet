@@ -4,7 +4,9 @@
 // it, new transactions begin at the destination. Old ones go on reading at the source, whose
 // records never change again, and their commits are checked in both stores and saved at the
 // destination.
-import ./history { Version }
+part tenant_terms
+
+import ./history { Record, Version, is_written }
 import ./pacing { Pace }
 import ./replica { Replica, Seen }
 import ./roles { Plan }
@@ -40,49 +42,128 @@ pub unique type Tenant {
   pub readonly move: Move,
   ends_since_sweep: Size = 0,
 }
+  claim fits(@owner, @move)
+  // Nothing that a move does, even if it fails, ends a transaction, changes what it sees or has
+  // written, or gives it a conflict.
+  claim every pub method except [begin, write, rollback, commit] {
+    every id: Text {
+      every key: Text { @view(id, key) == (old self).view(id, key) }
+    }
+  }
+  // A copy that's right stays right, whatever is committed meanwhile.
+  claim every pub method {
+    if (old self).is_copy_right() { @is_copy_right() }
+  }
+  // So only a commit changes what a new transaction would see, and a switch doesn't.
+  claim every pub method except [commit] {
+    if (old self).is_copy_right() {
+      every key: Text { @current(key) == (old self).current(key) }
+    }
+  }
 
-pub fn Tenant.new(take owner: Replica, take move: Move = :idle) -> Tenant { Tenant { owner, move } }
+pub fn Tenant.new(take owner: Replica, take move: Move = :idle) -> Tenant {
+  proved require fits(owner, move)
 
-pub fn Tenant.is_running(self, id: Str) -> Bool { @home(id).running.has(id) }
+  Tenant { owner, move }
+}
+
+pub fn Tenant.is_running(self, id: Text) -> Bool { @home(id).running.has(id) }
 
 pub fn Tenant.has_transactions(self) -> Bool {
   @owner.running.size > 0 or (@move is :draining(source) and source.running.size > 0)
 }
 
-pub fn Tenant.begin(edit self, id: Str) {
+pub fn Tenant.begin(edit self, id: Text) {
   require not @is_running(id)
+  claim @leaves_others_alone(old self, id) and @owner.running.has(id)
+  claim every key: Text {
+    @view(id, key) is some(view)
+      and view.seen?.value == @current(key)?.value
+      and not view.is_written
+      and not view.is_overtaken
+  }
 
   @owner.begin(id)
 }
 
-pub fn Tenant.get(self, id: Str, key: Text) -> Seen? {
+pub fn Tenant.get(self, id: Text, key: Text) -> Seen? {
   require @is_running(id)
 
   @home(id).get(id, key)
 }
 
-pub fn Tenant.scan(self, id: Str) -> List<(Text, Seen)> {
+pub fn Tenant.scan(self, id: Text) -> List<(Text, Seen)> {
   require @is_running(id)
 
   @home(id).scan(id)
 }
 
-pub fn Tenant.write(edit self, id: Str, key: Text, take value: Text?) {
+pub fn Tenant.write(edit self, id: Text, key: Text, take value: Text?) {
   require @is_running(id)
+  claim @leaves_others_alone(old self, id) and @has_written(id, key)
+  claim every other: Text {
+    @view(id, other)?.is_overtaken == (old self).view(id, other)?.is_overtaken
+  }
+
+  claim every other: Text {
+    other == key or @view(id, other) == (old self).view(id, other)
+  }
 
   @home(id).write(id, key, value)
 }
 
-pub fn Tenant.rollback(edit self, id: Str) {
+pub fn Tenant.rollback(edit self, id: Text) {
   require @is_running(id)
+  claim @leaves_others_alone(old self, id) and not @is_running(id)
 
   _ = @home(id).end(id)
   @sweep_if_due()
 }
 
 // Of two overlapping transactions that write one record, the first to commit wins.
-pub fn Tenant.commit(edit self, id: Str) -> Outcome {
+pub fn Tenant.commit(edit self, id: Text) -> Outcome {
   require @is_running(id)
+  claim not @is_running(id)
+  claim if succeeds and result is :read_only {
+    every key: Text { not (old self).has_written(id, key) }
+  }
+
+  // It's aborted if, and only if, it wrote a record on which it has been overtaken.
+  claim if succeeds {
+    if result is :conflict(key, _) {
+      (old self).has_clash(id, key)
+    } else {
+      every key: Text { not (old self).has_clash(id, key) }
+    }
+  }
+
+  // A commit overtakes every other running transaction, in either store, on just the records that
+  // it wrote. It doesn't change what they see.
+  claim if succeeds and result is :committed(_) {
+    every other: Text {
+      every key: Text {
+        other == id
+          or @view(other, key)
+            == overtaken_if((old self).has_written(id, key), (old self).view(other, key))
+      }
+    }
+  }
+
+  claim if succeeds and result is not :committed(_) {
+    @leaves_others_alone(old self, id)
+      and every key: Text { @current(key) == (old self).current(key) }
+  }
+
+  // New transactions then see all of its writes, and every other record as it was.
+  claim if succeeds and result is :committed(version) {
+    every key: Text {
+      if (old self).has_written(id, key) {
+        is_written(@current(key), (old self).view(id, key)?.seen?.value, version)
+      } else {
+        @current(key) == (old self).current(key)
+      }
+    }
+  }
 
   conflict = @find_conflict(id)
   transaction = @home(id).end(id)
@@ -131,6 +212,8 @@ pub fn Tenant.advance_move(edit self) {
 // The source's entry decides the switch. It comes first, so that there are never two owners. If a
 // kill comes before the destination's entry, recovery adds that.
 fn Tenant.switch(edit self, to: Name) {
+  proved require @move is :sending(copied) and copied.latest() == @owner.latest()
+
   @owner.set_role(:retired(to))
   :sending(destination) =
     replace(edit @move, :idle) else panic("only a move that's sending switches")
@@ -149,6 +232,9 @@ pub fn Tenant.cancel_move(edit self) {
 }
 
 pub fn Tenant.can_clear_source(self) -> Bool {
+  claim result
+    == (@move is :draining(_) and every id: Text { @is_running(id) == @owner.running.has(id) })
+
   @move is :draining(source) and source.running.is_empty()
 }
 
@@ -170,13 +256,18 @@ fn Tenant.remove_copy(edit self, place: Place) {
 }
 
 // Returns the store where this transaction runs.
-fn Tenant.home(self, id: Str) -> edit Replica {
+fn Tenant.home(self, id: Text) -> edit Replica {
   if edit @move is :draining(source) and source.running.has(id) { return source }
   @owner
 }
 
-fn Tenant.find_conflict(self, id: Str) -> (Text, Name)? {
+fn Tenant.find_conflict(self, id: Text) -> (Text, Name)? {
   require @is_running(id)
+  claim if result is some((key, _)) {
+    @has_clash(id, key)
+  } else {
+    every key: Text { not @has_clash(id, key) }
+  }
 
   home = @home(id)
   transaction = home.running[id]
