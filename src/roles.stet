@@ -24,6 +24,16 @@ pub data Standing { store: Name, role: Role, latest: Version }
 
 // Returns the position of the copy that should accept new transactions, if there's exactly one.
 pub fn find_owner(copies: [Standing]) -> Int? {
+  // It never makes a second owner, and only promotes a copy that has every commit of a retired one.
+  claim if result is some(chosen) {
+    0 <= chosen < copies.size
+      and (every index, other in copies { index == chosen or other.role is not :owner })
+      and (copies[chosen].role is :owner
+        or (copies[chosen].role is :catching_up(_) and any source in copies {
+          source.role is :retired(_) and source.latest == copies[chosen].latest
+        }))
+  }
+
   first = try copies.find_where(candidate => is_entitled(candidate, copies))
   if copies[first + 1..].any(candidate => is_entitled(candidate, copies)) { return none }
   first
@@ -39,4 +49,17 @@ fn is_half_switched(source: Standing, destination: Standing) -> Bool {
     and destination.role is :catching_up(plan)
     and plan.from == source.store
     and destination.latest == source.latest
+}
+
+// These are all the states in which a kill can leave a move's two stores.
+pub spec fn is_stage_of_move(owner: Standing, other: Standing) -> Bool {
+  is_half_switched(other, owner)
+    or (owner.role is :owner and (other.role.source() == owner.store or other.role is :retired(_)))
+}
+
+// From each of them, recovery chooses the right store, in whichever order it finds the two.
+pub proof fn recovery_finds_the_owner(owner: Standing, other: Standing) {
+  require is_stage_of_move(owner, other)
+
+  claim find_owner([owner, other]) == 0 and find_owner([other, owner]) == 1
 }

@@ -60,6 +60,11 @@ pub unique type Tenant {
       every key: Text { @current(key) == (old self).current(key) }
     }
   }
+  // Wherever a failed write stops a call, even halfway through the switch, the two stores' roles
+  // name one owner.
+  claim every pub method {
+    if (old self).is_accepting() and (old self).has_one_owner() { @has_one_owner() }
+  }
 
 pub fn Tenant.new(take owner: Replica, take move: Move = :idle) -> Tenant {
   proved require fits(owner, move)
@@ -199,6 +204,8 @@ pub fn Tenant.check_sending(self) {
 
 // Sends one batch, and switches if the lag was small enough.
 pub fn Tenant.advance_move(edit self) {
+  claim if succeeds and (old self).is_accepting() { @is_accepting() }
+
   :sending(destination) = edit @move else panic("only a move that's sending advances")
   place = destination.place()
   is_caught_up = transfer.advance(@owner.records, edit destination) catch cause {

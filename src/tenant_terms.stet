@@ -68,6 +68,16 @@ pub spec fn Tenant.is_copy_right(self) -> Bool {
   }
 }
 
+pub spec fn Tenant.is_accepting(self) -> Bool { @owner.role() is :owner }
+
+pub spec fn Tenant.has_one_owner(self) -> Bool {
+  match @move {
+    :sending(other) | :draining(other) =>
+      roles.is_stage_of_move(@owner.standing(), other.standing())
+    :idle | :stranded(_) => @is_accepting()
+  }
+}
+
 // The harm itself, for any two running transactions, in the same store or not.
 pub fn commit_both(
   edit tenant: Tenant,
