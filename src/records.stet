@@ -132,7 +132,6 @@ pub fn Records.load(edit self, page: Page) {
   }
 
   for key, record in page {
-    invariant @by_key.is_valid()
     invariant every other: Text {
       if page.has(other) and not _rest.has(other) {
         record_at(@by_key, other, @horizon) == page.get(other)
@@ -216,11 +215,7 @@ pub fn Records.forget_before(edit self, horizon: Version) {
   for writes in @recent[..count] {
     invariant @by_key.is_valid() and agree_from(horizon, @by_key, old @by_key)
 
-    for key, _ in writes {
-      invariant @by_key.is_valid() and agree_from(horizon, @by_key, old @by_key)
-
-      forget_versions(edit @by_key, key, horizon)
-    }
+    for key, _ in writes { forget_versions(edit @by_key, key, horizon) }
   }
 
   @recent.remove_range(0, count)
