@@ -7,6 +7,7 @@
 part tenant_terms
 
 import ./history { Record, Version, is_written }
+import ./journal { Journal }
 import ./pacing { Pace }
 import ./replica { Replica, Seen }
 import ./roles { Plan }
@@ -93,6 +94,7 @@ pub fn Tenant.begin(edit self, id: Text) {
 
 pub fn Tenant.get(self, id: Text, key: Text) -> Seen? {
   require @is_running(id)
+  claim @view(id, key) is some(view) and result == view.seen
 
   @home(id).get(id, key)
 }
@@ -106,6 +108,7 @@ pub fn Tenant.scan(self, id: Text) -> List<(Text, Seen)> {
 pub fn Tenant.write(edit self, id: Text, key: Text, take value: Text?) {
   require @is_running(id)
   claim @leaves_others_alone(old self, id) and @has_written(id, key)
+  claim @view(id, key)?.seen?.value == old value
   claim every other: Text {
     @view(id, other)?.is_overtaken == (old self).view(id, other)?.is_overtaken
   }
@@ -129,6 +132,7 @@ pub fn Tenant.rollback(edit self, id: Text) {
 pub fn Tenant.commit(edit self, id: Text) -> Outcome {
   require @is_running(id)
   claim not @is_running(id)
+  claim if fails { Journal.add_commits failed }
   claim if succeeds and result is :read_only {
     every key: Text { not (old self).has_written(id, key) }
   }
