@@ -1,3 +1,4 @@
+import file_details
 import system { FakeDisk }
 import ./pacing { Pace }
 import ./roles { Plan, Role }
@@ -43,8 +44,8 @@ test "a move resumes only if the source has every commit that the destination la
   latest = each(4, 5, 6)
   leave_copy("east", :owner)
   leave_copy("west", :catching_up(from_east), latest)
-  tenant = open_acme()
-  move = tenant.move
+  acme = open_acme()
+  move = acme.move
   expect if latest == 5 { move is :sending(_) } else { move is :stranded(_) }
 }
 
@@ -72,4 +73,12 @@ test "a folder that only shares the tenant's name is left alone" {
   Fs.files["data/clients/acme/contract.txt"] = []
   expect open_tenant("data", "acme") is none
   expect Fs.files.keys() == ["data/clients/acme/contract.txt"]
+}
+
+test "the owner's copy isn't cleared through a link to its store" {
+  leave_copy("east", :owner)
+  file_details.make_symlink("east", "data/{each("alias", "west")}")
+  var acme = open_acme()
+  expect acme.clear() fails tenant.MoveFailed { .. }
+  expect place("east").exists()
 }

@@ -1,5 +1,6 @@
 // The layout of the data folder. ROOT/STORE/TENANT.handover holds one store's copy of one tenant.
 // There's no catalog beside the stores, so nothing can disagree with what they say themselves.
+import file_details
 import io
 
 // The name of a store or a tenant. It has no capitals, since some disks ignore case.
@@ -26,10 +27,12 @@ pub fn Place.folder(self) -> Path { "{@root}/{@store}/{@tenant}.handover" }
 pub fn Place.error(self, reason: Str) -> StoreError { StoreError { store: @store, reason } }
 
 pub fn Place.exists(self) -> Bool {
+  @refuse_link()
   io.exists(@folder()) catch e { fail @error("{e}") }
 }
 
 pub fn Place.create(self) {
+  @refuse_link()
   {
     // The store is made separately, so that its name is synced even if a killed run made it.
     io.make_folders("{@root}/{@store}")
@@ -56,6 +59,12 @@ pub fn Place.empty_trash(self) {
   } catch e {
     fail @error("{e}")
   }
+}
+
+// A link could give one store two names. Clearing the "other" copy would then remove the only one.
+fn Place.refuse_link(self) {
+  found = file_details.metadata("{@root}/{@store}", follow: false) catch e { fail @error("{e}") }
+  if found?.kind == :link { fail @error("a store can't be a symbolic link") }
 }
 
 fn Place.trash(self) -> Path { "{@root}/{@store}/.trash.handover" }
