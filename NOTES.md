@@ -1,7 +1,7 @@
 # Notes
 
 ## Open questions
-- **Who chooses between resuming and canceling after a kill?** Here the operator does: a move that hadn't switched comes back paused. The engine decides only where there's no choice. It completes a switch that had begun, and cancels a move whose copy can't be continued.
+- **Who chooses between resuming and canceling after a kill?** Here the operator does: a move that hadn't switched comes back paused. The engine decides only where there's no choice. It completes a switch that had begun, and cancels a move that had saved nothing yet.
 - **Does "versioned" mean that users can read a record's history?** Taken as no. Each record shows the version that last wrote it, which a move preserves. Older versions are kept only while a transaction or a move needs them.
 - **Can a move be canceled after the switch?** Taken as no, since the destination may have commits that the source lacks. Clear the source and move back.
 
@@ -12,3 +12,18 @@
 4. After any kill, exactly one store accepts the customer's new transactions.
 5. A commit that was reported is never lost, by a move or by a kill, and no commit is ever half made.
 6. The source is never cleared, or reported as ready to clear, while a transaction still needs it.
+
+## Other rules
+- Transactions have snapshot isolation, so only writes conflict. Deleting a record that isn't set counts as a write.
+- Names of tenants and stores have only a-z, 0-9, `_` and `-`. A key or a transaction's id is any word. A value can't be empty, and loses the spaces around it.
+- A store is made when it's first named. It may be a mount point, but not a symbolic link.
+- One run uses a data folder at a time. A second exits with 3, saying that the folder is busy.
+- When a script ends, its running transactions are rolled back, and moves that aren't paused run to their switch.
+- A mistake stops the script, so that it can't commit part of what was meant. A refusal doesn't.
+- A tenant has one move at a time, and its source is only cleared on request, which has to come before the next move.
+- A commit that's larger than the batch is sent whole, in one step.
+- `resume` and `wait` just print the status if there's nothing left to send.
+- If the destination fails before the switch, the move stops and transactions go on. Its copy is reported as unusable, and `cancel` or `clear` removes it. The next run can resume it instead, if it can be read and the source still has the commits that it lacks.
+- A store that can't be read doesn't stop transactions on tenants that other stores own. It does stop new moves and new tenants, since it may hold a copy.
+- If a write fails in the owner's store, or as the two stores change roles, the run ends as if it were killed. The commit or the switch that was being saved may have been made.
+- A tenant whose stores show no owner, two owners or three copies, as after a lost disk or a restore by hand, isn't opened.
