@@ -19,6 +19,7 @@ busy_script() {
 printf 'create acme east\nbegin t acme\nput t a 1\nput t b 1\ncommit t\n' | "$PROGRAM" data > out
 version=1
 for delay in $(seq 11 50); do
+  : > out  # On a slow machine, the kill may come before the next line has opened it.
   busy_script "$version" | "$PROGRAM" data > out &
   sleep "0.0$delay"
   kill -9 $!
