@@ -172,6 +172,22 @@ test "after a kill, a move resumes where it was, or is canceled" with scenarios 
   })
 }
 
+test "after a switch, a commit and a kill, a move can be cleared but not canceled" with scenarios {
+  script = "move acme west\nwait acme\nbegin t acme\nput t a 2\ncommit t\nkill"
+  transcript = """
+    status acme
+    > acme: in west, east can be cleared
+    cancel acme
+    > acme: refused, the move has already switched
+    clear acme
+    > acme: in west
+    """
+  with_records(() => {
+    expect run_script(script).exit_code == 137
+    expect_transcript(transcript, exit_code: 1)
+  })
+}
+
 test "a refusal leaves the move and the transactions running" with scenarios {
   transcript = """
     begin t acme

@@ -40,6 +40,29 @@ test "two owners are refused" {
   expect open_acme() fails Inconsistent { .. }
 }
 
+test "three copies are refused, and none is removed" {
+  leave_copy("east", :owner)
+  leave_copy("west", :catching_up(from_east))
+  leave_copy("north", each(Role.retired("east"), :copying(from_east)))
+  expect open_acme() fails Inconsistent { reason: "more than two stores have it", .. }
+  expect stores.places("data", "acme").count(found => found.exists()) == 3
+}
+
+test "a retired copy is still the move's source, unless it's ahead of the owner" {
+  latest = each(0, 4, 5, 6)
+  leave_copy("east", :retired("west"), latest)
+  leave_copy("west", :owner)
+  acme = open_acme()
+  move = acme.move
+  expect if latest == 6 { move is :stranded(_) } else { move is :draining(_) }
+}
+
+test "a copy that was being filled from another store isn't resumed" {
+  leave_copy("north", :owner)
+  leave_copy("west", each(Role.copying(from_east), :catching_up(from_east)))
+  expect open_acme().move is :stranded(stranded) and stranded.store == "west"
+}
+
 test "a move resumes only if the source has every commit that the destination lacks" {
   latest = each(4, 5, 6)
   leave_copy("east", :owner)
