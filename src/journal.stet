@@ -72,7 +72,8 @@ pub fn Journal.compact_if_due(edit self, records: Records) {
 }
 
 fn open_log(place: Place, replay: fn([u8]) -> Bool) -> wal.BlockingLog {
-  log = wal.open_blocking(place.folder(), log_name, replay) catch e { fail place.error("{e}") }
+  var log = wal.open_blocking(place.folder(), log_name, replay) catch e { fail place.error("{e}") }
+  log.set_checkpoint_size(place.root.compaction_bytes)
 
   // What was replayed might not survive a power cut, so no other store may act on it.
   if not log.is_ok() {

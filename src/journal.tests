@@ -1,10 +1,12 @@
 import system { FakeDisk }
 import ./history { Record }
-import ./stores { StoreError }
+import ./stores { Root, StoreError }
 
 with Fs, Disk, FileInfo, FileControl = FakeDisk.new()
 
-fn east() -> Place { Place { root: "data", store: "east", tenant: "acme" } }
+fn east() -> Place {
+  Place { root: Root { path: "data" }, store: "east", tenant: "acme" }
+}
 
 fn write(key: Str, value: Text?) -> Writes { Map.of_pairs([(Text(key), value)]) }
 

@@ -5,7 +5,7 @@ import system { Stdout }
 import ./recovery { Inconsistent }
 import ./script { Mistake }
 import ./session { Session }
-import ./stores { StoreError }
+import ./stores { Root, StoreError }
 
 // Runs a script of transactions, and of moves that take a tenant from one store to another.
 data Options {
@@ -22,13 +22,13 @@ table Ending      | code: u8 {
   storage_failure | 3
 }
 
-fn run(options: Options, edit line_number: Int) -> Ending {
+fn run(options: Options, compaction_bytes: Int, edit line_number: Int) -> Ending {
   root = options.folder.path()
   input = io.reader_or_stdin(options.script?.path())
   io.make_folders(root)
   _lock = io.lock("{root}/", wait: 0s)
 
-  var current = Session(root)
+  var current = Session(Root { path: root, compaction_bytes })
   input.each_line(line => {
     line_number += 1
     if script.parse(line) is some(statement) { current.run(statement) }
@@ -43,10 +43,11 @@ fn report(ending: Ending, message: Str) -> u8 {
   io.report(ending.code, "handover: {system.unquoted_line(message)}")
 }
 
-fn main() -> u8 {
+// Tests pass a small `compaction_bytes`, so that a short script compacts its logs.
+fn command(compaction_bytes: Int) -> u8 {
   options = cli.read<Options>("handover") catch e { return cli.report(e) }
   var line_number = 0
-  ending = run(options, edit line_number) catch failure {
+  ending = run(options, compaction_bytes, edit line_number) catch failure {
     return match failure {
       Mistake(e) => report(:mistake, "line {line_number}: {e.message}")
       StoreError(e) => report(:storage_failure, "store {e.store}: {e.reason}")
@@ -57,3 +58,5 @@ fn main() -> u8 {
 
   ending.code
 }
+
+fn main() -> u8 { command(stores.usual_compaction_bytes) }

@@ -1,13 +1,18 @@
 // These tests run the real main on a simulated machine.
 import server/scenarios {
-  CommandResult, check_all_or_nothing, check_concurrent, power_loss, read_file_bytes, run_command,
-  write_file,
+  CommandResult, check_all_or_nothing, check_concurrent, main_host, power_loss, read_file_bytes,
+  run_command, write_file,
 }
 import ./transcripts { expect_transcript, run_script }
 
+fn create_tenant() {
+  write_file("show", "begin r acme\nscan r")
+  expect_transcript("create acme east\n> acme: created in east")
+}
+
 fn with_tenant(scene: fn()) {
-  scenarios.run(main, autostart: false, files: [("show", "begin r acme\nscan r")], () => {
-    expect_transcript("create acme east\n> acme: created in east")
+  scenarios.run(main, autostart: false, () => {
+    create_tenant()
     scene()
   })
 }
@@ -85,10 +90,14 @@ test "two runs at once act as if one ran after the other" with scenarios {
   })
 }
 
+fn add_records() {
+  expect run_script("begin t acme\nput t a 1\nput t b 1\nput t c 1\ncommit t").exit_code == 0
+}
+
 // acme is in east at version 1, with the records a, b and c.
 fn with_records(scene: fn()) {
   with_tenant(() => {
-    expect run_script("begin t acme\nput t a 1\nput t b 1\nput t c 1\ncommit t").exit_code == 0
+    add_records()
     scene()
   })
 }
@@ -277,29 +286,32 @@ fn saved_records() -> Text {
   lines.map(line => line.trim_prefix("r: ")).join(", ")
 }
 
+// The script has to make the same commits as `busy_move`.
+fn check_with_faults(script: Str) {
+  choice = each("wait", "cancel")
+  printed = simulate(() => run_script(script)).stdout
+  expect accepting_stores("before-recovery").size <= 1
+
+  // One more commit may have been saved just before it could be reported.
+  reported = 1 + printed.count("committed as")
+  records = saved_records()
+  expect records == busy_move_records(reported) or records == busy_move_records(reported + 1)
+  expect not printed.contains("aborted")
+  owners = accepting_stores("after-recovery")
+  expect owners.size == 1
+  if printed.contains("acme: in west") { expect owners == ["west"] }
+
+  _ = run_script("{choice} acme\nclear acme")
+  power_loss()
+  expect saved_records() == records
+  [owner] = accepting_stores("at-the-end") else panic("there isn't exactly one owner")
+  expect_transcript("status acme\n> acme: in {owner}")
+  if choice == "cancel" { expect owners == [owner] }
+}
+
 test "whatever fails in a move, one store accepts transactions, with every commit" with scenarios {
   set_time_limit(120s)
-  choice = each("wait", "cancel")
-  with_records(() => {
-    printed = simulate(() => run_script(busy_move)).stdout
-    expect accepting_stores("before-recovery").size <= 1
-
-    // One more commit may have been saved just before it could be reported.
-    reported = 1 + printed.count("committed as")
-    records = saved_records()
-    expect records == busy_move_records(reported) or records == busy_move_records(reported + 1)
-    expect not printed.contains("aborted")
-    owners = accepting_stores("after-recovery")
-    expect owners.size == 1
-    if printed.contains("acme: in west") { expect owners == ["west"] }
-
-    _ = run_script("{choice} acme\nclear acme")
-    power_loss()
-    expect saved_records() == records
-    [owner] = accepting_stores("at-the-end") else panic("there isn't exactly one owner")
-    expect_transcript("status acme\n> acme: in {owner}")
-    if choice == "cancel" { expect owners == [owner] }
-  })
+  with_records(() => check_with_faults(busy_move))
 }
 
 test "whatever fails, a copy is created or removed whole" with scenarios {
@@ -312,5 +324,91 @@ test "whatever fails, a copy is created or removed whole" with scenarios {
     expect run_script(setup).exit_code == 0
     write_file("status", "status acme\nstatus beta")
     check_all_or_nothing("data", statement, reads: ["data status", "data show"])
+  })
+}
+
+// Like `with_records`, but a log is compacted once it has grown by 500 bytes.
+fn with_small_logs(scene: fn()) {
+  scenarios.run(() => command(compaction_bytes: 500), autostart: false, () => {
+    create_tenant()
+    add_records()
+    scene()
+  })
+}
+
+// Makes t's commit large enough to compact a small log, and changes no record.
+const padding = "delete t {"long-key".repeat(100)}"
+
+// A log has two files, and its first compaction fills the second and empties the first.
+fn is_compacted(store: Str) -> Bool {
+  sizes = [0, 1].map(file => read_file_bytes("data/{store}/acme.handover/log.{file}")?.size else 0)
+  sizes[1] > sizes[0]
+}
+
+const compacting_move = busy_move
+  .replace("put t c 2", "put t c 2\n{padding}")
+  .replace("put t b 4", "put t b 4\n{padding}")
+
+// Without this, the next test could stop reaching a compaction, and still pass.
+test "a busy move compacts its source during the copy, and then its destination" with scenarios {
+  (store, last_line) = each(("east", "commit t"), ("west", "commit old"))
+  with_small_logs(() => {
+    expect not is_compacted(store)
+    expect run_script(compacting_move.cut_text(last_line).0 + last_line).exit_code == 0
+    expect is_compacted(store)
+  })
+}
+
+test "whatever fails in a compaction, one store has every commit" with scenarios {
+  set_time_limit(120s)
+  with_small_logs(() => check_with_faults(compacting_move))
+}
+
+// Commits versions 2 and 3, compacts east's log and is killed.
+fn compact_source() {
+  script = """
+    begin t acme
+    delete t a
+    put t c 2
+    commit t
+    begin t acme
+    put t d 3
+    {padding}
+    commit t
+    kill
+    """
+  expect not is_compacted("east")
+  expect run_script(script).exit_code == 137
+  expect is_compacted("east")
+}
+
+test "a move resumes after its source was compacted" with scenarios {
+  steps = "step acme\n".repeat(each(0..=4))
+  with_small_logs(() => {
+    expect run_script("move acme west batch=1 lag=0 paused\n{steps}").exit_code == 0
+    compact_source()
+    power_loss()
+
+    resumed = run_script("wait acme\nclear acme")
+    expect resumed.exit_code == 0 and resumed.stdout.ends_with("acme: in west\n")
+    expect saved_records() == "b = 1 (version 1), c = 2 (version 2), d = 3 (version 3)"
+  })
+}
+
+test "a move isn't resumed if a compaction dropped commits that it lacks" with scenarios {
+  transcript = """
+    resume acme
+    > acme: in east, the copy in west is unusable and can be cleared
+    cancel acme
+    > acme: in east
+    """
+  with_small_logs(() => {
+    expect run_script("move acme west paused\nstep acme").exit_code == 0
+    main_host().edit_disk(disk => { disk.denied = ["data/west/acme.handover/log.0"] })
+    compact_source()
+    main_host().edit_disk(disk => { disk.denied = [] })
+
+    expect_transcript(transcript)
+    expect saved_records() == "b = 1 (version 1), c = 2 (version 2), d = 3 (version 3)"
   })
 }

@@ -5,7 +5,7 @@ import system { FakeDisk }
 import ./pacing { Pace }
 import ./recovery
 import ./replica { Replica, Seen }
-import ./stores { Place }
+import ./stores { Place, Root }
 import ./tenant { Outcome, Refusal, Tenant }
 
 with Fs, Disk, FileInfo, FileControl = FakeDisk.new()
@@ -95,13 +95,13 @@ fn take_step(edit engine: Tenant, edit model: Model, step: Step) {
 }
 
 fn compare(steps: [Step]) {
-  place = Place { root: "data", store: "east", tenant: "acme" }
+  place = Place { root: Root { path: "data" }, store: "east", tenant: "acme" }
   var engine = Tenant(Replica.create(place, :owner, 0)), model = Model {}
   for step in steps {
     if step is :power_cut(seed) {
       _ = take engine
       Disk.restart(seed)
-      engine = recovery.open_tenant("data", "acme") else panic("the tenant was lost")
+      engine = recovery.open_tenant(Root { path: "data" }, "acme") else panic("the tenant was lost")
       model.running.clear()
     }
 

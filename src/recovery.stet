@@ -2,14 +2,14 @@
 import system
 import ./replica { Replica }
 import ./roles
-import ./stores { Name, Place }
+import ./stores { Name, Place, Root }
 import ./tenant { Move, Tenant }
 
 // The stores are in a state that no kill can cause, as when one was lost or restored by hand.
 pub data Inconsistent { tenant: Name, reason: Text }
 
 // Returns none if no store has this tenant.
-pub fn open_tenant(root: Path, name: Name) -> Tenant? {
+pub fn open_tenant(root: Root, name: Name) -> Tenant? {
   var copies = List<Replica>(), unreadable = List<Place>()
   for place in stores.places(root, name) {
     invariant every opened in copies { opened.running.is_empty() }

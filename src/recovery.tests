@@ -7,13 +7,15 @@ with Fs, Disk, FileInfo, FileControl = FakeDisk.new()
 
 const from_east = Plan { from: "east", pace: Pace {} }
 
-fn place(store: Name) -> Place { Place { root: "data", store, tenant: "acme" } }
+fn place(store: Name) -> Place { Place { root: Root { path: "data" }, store, tenant: "acme" } }
 
 fn leave_copy(store: Name, role: Role, latest: Size = 5) {
   _ = Replica.create(place(store), role, latest)
 }
 
-fn open_acme() -> Tenant { open_tenant("data", "acme") else panic("acme exists") }
+fn open_acme() -> Tenant {
+  open_tenant(Root { path: "data" }, "acme") else panic("acme exists")
+}
 
 test "a switch that was half made is completed" {
   leave_copy("east", :retired("west"))
@@ -45,7 +47,7 @@ test "three copies are refused, and none is removed" {
   leave_copy("west", :catching_up(from_east))
   leave_copy("north", each(Role.retired("east"), :copying(from_east)))
   expect open_acme() fails Inconsistent { reason: "more than two stores have it", .. }
-  expect stores.places("data", "acme").count(found => found.exists()) == 3
+  expect stores.places(Root { path: "data" }, "acme").count(found => found.exists()) == 3
 }
 
 test "a retired copy is still the move's source, unless it's ahead of the owner" {
@@ -94,7 +96,7 @@ test "an owner that can't be read isn't replaced, or taken for missing" {
 
 test "a folder that only shares the tenant's name is left alone" {
   Fs.files["data/clients/acme/contract.txt"] = []
-  expect open_tenant("data", "acme") is none
+  expect open_tenant(Root { path: "data" }, "acme") is none
   expect Fs.files.keys() == ["data/clients/acme/contract.txt"]
 }
 

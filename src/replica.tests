@@ -1,4 +1,5 @@
 import system { FakeDisk }
+import ./stores { Root }
 
 with Fs, Disk, FileInfo, FileControl = FakeDisk.new()
 
@@ -6,7 +7,8 @@ fn Replica.save(edit self, key: Text, value: Text?) { @commit(Map.of_pairs([(key
 
 // Transaction t has just begun, and sees a and b.
 fn replica_with_transaction() -> Replica {
-  var replica = Replica.create(Place { root: "data", store: "east", tenant: "acme" }, :owner, 0)
+  var replica =
+    Replica.create(Place { root: Root { path: "data" }, store: "east", tenant: "acme" }, :owner, 0)
   replica.save("b", "1")
   replica.save("a", "2")
   replica.begin("t")

@@ -4,7 +4,7 @@ import ./progress
 import ./recovery
 import ./replica { Replica, Seen }
 import ./script { Control, Mistake, Operation, Statement }
-import ./stores { Name, Place, StoreError }
+import ./stores { Name, Place, Root, StoreError }
 import ./tenant { MoveFailed, Outcome, Refusal, Tenant }
 
 const killed_exit_code: u8 = 137  // what a shell reports for SIGKILL
@@ -13,14 +13,14 @@ const killed_exit_code: u8 = 137  // what a shell reports for SIGKILL
 const tenants_kept_open = 32
 
 pub unique type Session {
-  root: Path,
+  root: Root,
   tenants: Map<Name, Tenant> = Map(),  // those that are open
   transactions: Map<Text, Name> = Map(),  // the tenant of each that's running
   moving: Set<Name> = Set(),  // the tenants whose moves take a step after each statement
   pub readonly has_trouble: Bool = false,
 }
 
-pub fn Session.new(take root: Path) -> Session { Session { root } }
+pub fn Session.new(take root: Root) -> Session { Session { root } }
 
 pub fn Session.run(edit self, statement: Statement) {
   match statement {

@@ -13,16 +13,24 @@ fn is_name(text: Str) -> Bool {
 // A file couldn't be read or written. A write that failed may still have been saved.
 pub data StoreError { store: Name, reason: Text }
 
+// The data folder.
+pub data Root {
+  path: Path,
+  compaction_bytes: Int = usual_compaction_bytes,  // a log grows by this much before it's compacted
+}
+
+pub const usual_compaction_bytes = 4 << 20
+
 // Where a store keeps its copy of a tenant, if it has one.
-pub data Place { root: Path, store: Name, tenant: Name }
+pub data Place { root: Root, store: Name, tenant: Name }
 
 // Returns the tenant's place in each store.
-pub fn places(root: Path, tenant: Name) -> List<Place> {
-  io.list_names(root).filter_map(name => Place { root, store: try Name.of(name), tenant })
+pub fn places(root: Root, tenant: Name) -> List<Place> {
+  io.list_names(root.path).filter_map(name => Place { root, store: try Name.of(name), tenant })
 }
 
 // The suffix keeps recovery from taking someone else's folder for an empty copy, and removing it.
-pub fn Place.folder(self) -> Path { "{@root}/{@store}/{@tenant}.handover" }
+pub fn Place.folder(self) -> Path { "{@root.path}/{@store}/{@tenant}.handover" }
 
 pub fn Place.error(self, reason: Str) -> StoreError { StoreError { store: @store, reason } }
 
@@ -35,7 +43,7 @@ pub fn Place.create(self) {
   @refuse_link()
   {
     // The store is made separately, so that its name is synced even if a killed run made it.
-    io.make_folders("{@root}/{@store}")
+    io.make_folders("{@root.path}/{@store}")
     io.make_folders(@folder())
   } catch e {
     fail @error("{e}")
@@ -63,8 +71,11 @@ pub fn Place.empty_trash(self) {
 
 // A link could give one store two names. Clearing the "other" copy would then remove the only one.
 fn Place.refuse_link(self) {
-  found = file_details.metadata("{@root}/{@store}", follow: false) catch e { fail @error("{e}") }
+  found = file_details.metadata("{@root.path}/{@store}", follow: false) catch e {
+    fail @error("{e}")
+  }
+
   if found?.kind == :link { fail @error("a store can't be a symbolic link") }
 }
 
-fn Place.trash(self) -> Path { "{@root}/{@store}/.trash.handover" }
+fn Place.trash(self) -> Path { "{@root.path}/{@store}/.trash.handover" }

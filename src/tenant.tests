@@ -1,4 +1,5 @@
 import system { FakeDisk }
+import ./stores { Root }
 
 with Fs, Disk, FileInfo, FileControl = FakeDisk.new()
 
@@ -15,8 +16,9 @@ fn Tenant.move_to(edit self, store: Name) {
 
 // The transaction "old" has begun in east, where it sees a.
 fn busy_tenant() -> Tenant {
-  var tenant =
-    Tenant(Replica.create(Place { root: "data", store: "east", tenant: "acme" }, :owner, 0))
+  var tenant = Tenant(
+    Replica.create(Place { root: Root { path: "data" }, store: "east", tenant: "acme" }, :owner, 0)
+  )
   tenant.save("a", "first")
   tenant.begin("old")
   tenant

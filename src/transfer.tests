@@ -1,7 +1,7 @@
 import system { FakeDisk }
 import ./pacing { Pace }
 import ./roles { Plan }
-import ./stores { Place }
+import ./stores { Place, Root }
 
 with Fs, Disk, FileInfo, FileControl = FakeDisk.new()
 
@@ -10,7 +10,7 @@ fn Records.save(edit self, key: Text, value: Text?) { @commit(Map.of_pairs([(key
 test "changes on both sides of the copy's position reach the destination" {
   var source = Records(0)
   for key in ["b", "d", "f"] { source.save(key, "old") }
-  place = Place { root: "data", store: "west", tenant: "acme" }
+  place = Place { root: Root { path: "data" }, store: "west", tenant: "acme" }
   plan = Plan { from: "east", pace: Pace { batch: 2, max_lag: 1 } }
   var destination = Replica.create(place, :copying(plan), source.latest())
 
