@@ -235,6 +235,20 @@ test "a tenant that's in use stays open, however many others are opened" with sc
   })
 }
 
+test "a tenant that's moving stays open, however many others are opened" with scenarios {
+  puts = List.filled_by(50, number => "put t key{number} 1").join("\n")
+  others = List.filled_by(40, number => "create tenant{number} north").join("\n")
+  with_tenant(() => {
+    ended = run_script("begin t acme\n{puts}\ncommit t\nmove acme west batch=1\n{others}")
+    expect ended.exit_code == 0
+    expect ended.stdout.lines().last_items(3) == [
+      "tenant39: created in north",
+      "acme: in east, west is catching up, 0 writes behind",
+      "acme: in west, east can be cleared",
+    ]
+  })
+}
+
 // Copies each store to a data folder of its own, and returns those that accept a transaction there.
 fn accepting_stores(folder: Str) -> List<Str> {
   ["east", "west"].filter(store => {

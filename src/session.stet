@@ -14,6 +14,7 @@ const tenants_kept_open = 32
 
 pub unique type Session {
   root: Root,
+  kept_open: Int = tenants_kept_open,
   tenants: Map<Name, Tenant> = Map(),  // those that are open
   transactions: Map<Text, Name> = Map(),  // the tenant of each that's running
   moving: Set<Name> = Set(),  // the tenants whose moves take a step after each statement
@@ -44,7 +45,7 @@ pub fn Session.finish(edit self) {
 // Returns false if there's no such tenant.
 fn Session.try_open(edit self, name: Name) -> Bool {
   if @tenants.has(name) { return true }
-  if @tenants.size >= tenants_kept_open {
+  if @tenants.size >= @kept_open {
     @tenants.retain((other, customer) => customer.has_transactions() or @moving.has(other))
   }
 
