@@ -58,6 +58,30 @@ test "a damaged log is refused" {
   expect Journal.open(east()) fails StoreError { store: "east", .. }
 }
 
+test "a log with an entry that can't be decoded is refused" {
+  var journal = Journal.create(east(), :owner, 0)
+  journal.log.append("not an entry")
+  _ = take journal
+  expect Journal.open(east()) fails StoreError { store: "east", .. }
+}
+
+test "after a power cut, a log isn't opened until what it holds is safe from another" {
+  var journal = Journal.create(east(), :owner, 0)
+  journal.add_commits([write("a", "too long to copy on a full disk".repeat(10_000))])
+  journal.set_role(:retired("west"))
+  _ = take journal
+  Disk.restart(0)
+
+  Fs.free_bytes = 0
+  expect Journal.open(east()) fails StoreError {
+    reason: "the log can't be recovered, and the disk may be full",
+    ..,
+  }
+
+  Fs.free_bytes = 1_000_000
+  expect Journal.open(east()).0.role == :retired("west")
+}
+
 test "a copy isn't created over another, until that's removed" {
   _ = Journal.create(east(), :owner, 0)
   expect Journal.create(east(), :owner, 0) fails StoreError { .. }

@@ -1,7 +1,7 @@
 // These tests run the real main on a simulated machine.
 import server/scenarios {
   CommandResult, check_all_or_nothing, check_concurrent, main_host, power_loss, read_file_bytes,
-  run_command, write_file,
+  run_command, start_command, wait, write_file,
 }
 import ./transcripts { expect_transcript, run_script }
 
@@ -246,6 +246,68 @@ test "a tenant that's moving stays open, however many others are opened" with sc
       "acme: in east, west is catching up, 0 writes behind",
       "acme: in west, east can be cleared",
     ]
+  })
+}
+
+// Runs `before` and then `after` as one script. In `after`, the disk makes this many changes and
+// then fails one. Returns the exit code, and the lines that `after` printed.
+fn run_with_failure(before: Str, good_changes: Int, after: Str) -> (Int?, List<Text>) {
+  process = start_command("data")
+  process.type_text("{before}\n")
+  wait(1s)
+  printed = process.stdout()
+
+  main_host().edit_disk(disk => { disk.failing_changes = [good_changes] })
+  process.type_text("{after}\n")
+  process.close_input()
+  exit_code = process.wait_for_exit(10s)
+  (exit_code, process.stdout().trim_prefix(printed).lines().map(line => Text(line)))
+}
+
+test "a destination that fails stops the move, and not the script" with scenarios {
+  before = "begin t acme\nput t a 2\nmove acme west paused\n{each("", "step acme")}"
+  order = each("step", "resume", "wait")
+  after = "{order} acme\ncommit t\n{each("cancel", "clear")} acme"
+  with_records(() => {
+    (exit_code, printed) = run_with_failure(before, 0, after)
+    lines = printed[if order == "resume" { 1 } else { 0 }..]  // It prints the status first.
+    expect exit_code == 1 and lines[0].starts_with("acme: store west failed, ")
+    expect lines[1..] == [
+      "acme: in east, the copy in west is unusable and can be cleared",
+      "t: committed as version 2",
+      "acme: in east",
+    ]
+  })
+}
+
+test "a failure as the stores change roles ends the run, before it can commit" with scenarios {
+  before = "begin t acme\nput t a 2\nmove acme west paused\nstep acme"
+  after = "{each("step", "resume", "wait")} acme\ncommit t"
+
+  // The last step saves three entries, each with a write, a sync and a note that it was synced.
+  (good_changes, owner) = each((3, "east"), (4, "east"), (6, "west"), (7, "west"))
+  with_records(() => {
+    (exit_code, lines) = run_with_failure(before, good_changes, after)
+    expect exit_code == 3 and not lines.any(line => line.starts_with("t: "))
+    expect_transcript("begin r acme\n> r: began in {owner} at version 1\n> r: rolled back")
+  })
+}
+
+test "a commit that can't be saved ends the run, and isn't reported" with scenarios {
+  with_records(() => {
+    (exit_code, lines) = run_with_failure("begin t acme\nput t a 2", 0, "commit t\nstatus acme")
+    expect exit_code == 3 and lines.is_empty()
+  })
+}
+
+test "a second run is refused while the folder is in use, even for another tenant" with scenarios {
+  with_tenant(() => {
+    first = start_command("data")
+    wait(1s)
+    second = run_script("create beta west")
+    expect second.exit_code == 3 and second.stdout == "" and second.stderr.contains("busy")
+    first.close_input()
+    expect first.wait_for_exit(1s) == 0
   })
 }
 

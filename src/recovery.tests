@@ -94,6 +94,13 @@ test "an owner that can't be read isn't replaced, or taken for missing" {
   expect open_acme() fails Inconsistent { .. }
 }
 
+test "a removal that was interrupted is finished" {
+  leave_copy("east", :owner)
+  Fs.files["data/west/.trash.handover/log.0"] = []
+  expect open_acme().move is :idle
+  expect Fs.files.all((path, _) => path.starts_with("data/east/"))
+}
+
 test "a folder that only shares the tenant's name is left alone" {
   Fs.files["data/clients/acme/contract.txt"] = []
   expect open_tenant(Root { path: "data" }, "acme") is none
