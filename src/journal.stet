@@ -3,6 +3,7 @@
 import bytes { Bytes }
 import system { LogLevel, LogRecord }
 import server/wal
+import ./contents { Contents }
 import ./history { Version }
 import ./records { Page, Records, Writes }
 import ./roles { Role }
@@ -15,6 +16,44 @@ type Entry = start(role: Role, snapshot: Version) | page(Page) | commits(List<Wr
 
 Entry is Bytes { is_saved = true }
 
+// Each entry is read back as it was written.
+claim every entry: Entry {
+  bytes.is_copy(bytes.try_decode<Entry>(bytes.encode(entry)), entry)
+}
+
+spec fn with_entry(log: Contents, entry: Entry) -> Contents {
+  match entry {
+    :start(role, snapshot) => contents.started(role, snapshot)
+    :page(page) => log.with_page(page)
+    :commits(commits) => log.with_commits(commits)
+    :role(role) => Contents { ..log, role }
+  }
+}
+
+// What has been rebuilt from the entries that were read so far.
+type Replay { role: Role, records: Records, seen: ProofOnly<Contents> }
+  claim @seen.role == @role and @seen.is_replayed_as(@records)
+
+fn Replay.new() -> Replay {
+  Replay { role: :blank, records: Records(0), seen: proof_only(contents.started(:blank, 0)) }
+}
+
+fn Replay.apply(edit self, take entry: Entry) {
+  claim identical(@seen, with_entry(old @seen, old entry))
+
+  @seen = proof_only(with_entry(@seen, entry))
+  match take entry {
+    :start(role, snapshot) => (@role, @records) = (role, Records(snapshot))
+    :page(page) => @records.load(page)
+    :commits(commits) => {
+      spec added = commits
+      @records.commit_all(commits)
+      proof contents.holds_after_commits(old @seen, old @records, @records, added)
+    }
+    :role(role) => @role = role
+  }
+}
+
 pub unique type Journal { pub readonly place: Place, pub readonly role: Role, log: wal.BlockingLog }
 
 pub fn Journal.create(take place: Place, take role: Role, snapshot: Version) -> Journal {
@@ -25,19 +64,13 @@ pub fn Journal.create(take place: Place, take role: Role, snapshot: Version) -> 
 }
 
 pub fn Journal.open(take place: Place) -> (Journal, Records) {
-  var role = Role.blank, records = Records(0)
-  log = open_log(place, saved => {
-    entry = bytes.try_decode<Entry>(saved) else return false
-    match take entry {
-      :start(first_role, snapshot) => (role, records) = (first_role, Records(snapshot))
-      :page(page) => records.load(page)
-      :commits(commits) => for writes in take commits { records.commit(writes) }
-      :role(new_role) => role = new_role
-    }
-
+  var replay = Replay()
+  log = open_log(place, encoded => {
+    replay.apply(bytes.try_decode<Entry>(encoded) else return false)
     true
   })
 
+  Replay { role, records, .. } = take replay
   (Journal { place, role, log }, records)
 }
 

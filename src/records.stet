@@ -180,6 +180,31 @@ pub fn Records.commit(edit self, take writes: Writes) {
   @recent.push(writes)
 }
 
+// These records are the earlier ones, followed by these commits.
+pub spec fn Records.extends(self, earlier: Records, commits: [Writes]) -> Bool {
+  @horizon == earlier.horizon and @latest() == earlier.latest() + commits.size and every key: Text {
+    every version in 0..=@latest() {
+      if version <= earlier.latest() {
+        @get(key, version) == earlier.get(key, version)
+      } else {
+        @follows(key, commits[version - earlier.latest() - 1], version)
+      }
+    }
+  }
+}
+
+pub fn Records.commit_all(edit self, take commits: List<Writes>) {
+  claim @extends(old self, old commits)
+  claim if (old commits).is_empty() { identical(self, old self) }
+
+  for index, writes in take commits {
+    invariant @extends(old self, (old commits)[..index])
+    invariant if index == 0 { identical(self, old self) }
+
+    @commit(writes)
+  }
+}
+
 // These records are the source's, as they were at this copy's latest version.
 pub spec fn Records.is_copy_of(self, source: Records) -> Bool {
   every key: Text { @get(key, @latest()) == source.get(key, @latest()) }
