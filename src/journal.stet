@@ -54,34 +54,49 @@ fn Replay.apply(edit self, take entry: Entry) {
   }
 }
 
-pub unique type Journal { pub readonly place: Place, pub readonly role: Role, log: wal.BlockingLog }
+pub unique type Journal {
+  pub readonly place: Place,
+  pub readonly role: Role,
+  log: wal.BlockingLog,
+  pub readonly saved: ProofOnly<Contents>,  // what the entries that the log has confirmed say
+}
+  claim @saved.role == @role
 
 pub fn Journal.create(take place: Place, take role: Role, snapshot: Version) -> Journal {
+  claim if succeeds {
+    identical(result.saved, contents.started(old role, snapshot))
+  }
+
   place.create()
   var log = open_log(place, _ => false)
-  with Log = Silence {} { append(edit log, place, :start(role, snapshot)) }
-  Journal { place, role, log }
+  var saved: ProofOnly<Contents> = proof_only(contents.started(:blank, 0))
+  with Log = Silence {} { append(edit log, edit saved, place, :start(role, snapshot)) }
+  Journal { place, role, log, saved }
 }
 
 pub fn Journal.open(take place: Place) -> (Journal, Records) {
+  claim if succeeds { result.0.saved.is_replayed_as(result.1) }
+
   var replay = Replay()
   log = open_log(place, encoded => {
     replay.apply(bytes.try_decode<Entry>(encoded) else return false)
     true
   })
 
-  Replay { role, records, .. } = take replay
-  (Journal { place, role, log }, records)
+  Replay { role, records, seen } = take replay
+  (Journal { place, role, log, saved: seen }, records)
 }
 
-pub fn Journal.add_page(edit self, page: Page) { append(edit @log, @place, :page(page)) }
+pub fn Journal.add_page(edit self, page: Page) {
+  append(edit @log, edit @saved, @place, :page(page))
+}
 
 pub fn Journal.add_commits(edit self, commits: [Writes]) {
-  append(edit @log, @place, :commits(commits))
+  append(edit @log, edit @saved, @place, :commits(commits))
 }
 
 pub fn Journal.set_role(edit self, role: Role) {
-  append(edit @log, @place, :role(role))
+  append(edit @log, edit @saved, @place, :role(role))
   @role = role
 }
 
@@ -116,8 +131,15 @@ fn open_log(place: Place, replay: fn([u8]) -> Bool) -> wal.BlockingLog {
   log
 }
 
-fn append(edit log: wal.BlockingLog, place: Place, entry: Entry) {
+fn append(edit log: wal.BlockingLog, edit saved: ProofOnly<Contents>, place: Place, entry: Entry) {
+  // An entry counts as saved exactly when the log has confirmed its bytes, once.
+  claim before wal.BlockingLog.append(_, encoded) { bytes.spells(encoded, entry) }
+  claim wal.BlockingLog.append.calls.size == 1
+  claim succeeds == (wal.BlockingLog.append returned _)
+  claim identical(saved, if succeeds { with_entry(old saved, entry) } else { old saved })
+
   log.append(bytes.encode(entry)) catch e { fail place.error("{e}") }
+  saved = proof_only(with_entry(saved, entry))
 }
 
 // The library warns at a log's first entry that the log is new, which `create` already knows.

@@ -214,11 +214,12 @@ pub spec fn Records.is_copy_of(self, source: Records) -> Bool {
 pub fn Records.catch_up(edit self, source: Records, count: Size) {
   require source.horizon <= @latest() <= source.latest() - count
   claim @latest() == (old self).latest() + count
+  claim @extends(old self, source.commits_after((old self).latest())[..count])
   claim if (old self).is_copy_of(source) { @is_copy_of(source) }
 
   backlog = source.commits_after(@latest())
   for index in 0..count {
-    invariant @latest() == (old self).latest() + index
+    invariant @extends(old self, backlog[..index])
     invariant if (old self).is_copy_of(source) { @is_copy_of(source) }
 
     @commit(backlog[index])

@@ -12,7 +12,7 @@ pub data Inconsistent { tenant: Name, reason: Text }
 pub fn open_tenant(root: Root, name: Name) -> Tenant? {
   var copies = List<Replica>(), unreadable = List<Place>()
   for place in stores.places(root, name) {
-    invariant every opened in copies { opened.running.is_empty() }
+    invariant every opened in copies { opened.running.is_empty() and opened.has_whole_log() }
 
     found = open_copy(place) catch e {
       Log.line("handover: can't read {name} in {e.store}: {system.unquoted_line(e.reason)}")

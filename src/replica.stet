@@ -1,5 +1,6 @@
 // One store's copy of a tenant, and the transactions that are running there. They have snapshot
 // isolation: each reads the version at which it began, and keeps its writes until it commits.
+import ./contents { Contents }
 import ./history { Version }
 import ./journal { Journal }
 import ./records { Page, Records, Writes }
@@ -22,6 +23,8 @@ pub unique type Replica {
   pub readonly records: Records,
   pub readonly running: Map<Text, Transaction> = Map(),  // by id
 }
+  // The log says just what memory does, after every call, even one that failed.
+  claim @journal.saved.holds(@records)
   // No snapshot is forgotten while a transaction reads it.
   claim every _, transaction in @running {
     @records.horizon <= transaction.snapshot <= @records.latest()
@@ -40,6 +43,11 @@ pub fn Replica.place(self) -> Place { @journal.place }
 pub fn Replica.store(self) -> Name { @journal.place.store }
 pub fn Replica.role(self) -> Role { @journal.role }
 pub fn Replica.latest(self) -> Version { @records.latest() }
+
+pub spec fn Replica.saved(self) -> Contents { @journal.saved }
+
+// Memory has forgotten no snapshot that the log has.
+pub spec fn Replica.has_whole_log(self) -> Bool { @records.horizon == @saved().snapshot }
 
 pub fn Replica.standing(self) -> Standing {
   Standing { store: @store(), role: @role(), latest: @latest() }
@@ -96,19 +104,24 @@ pub fn Replica.find_conflict(self, writes: Writes, since: Version) -> Text? {
 pub fn Replica.commit(edit self, take writes: Writes) {
   @journal.add_commits([writes])
   @records.commit(writes)
+  proof contents.holds_after_commits(old @journal.saved, old @records, @records, [old writes])
   @journal.compact_if_due(@records)
 }
 
 // Adds a page of a move's snapshot.
 pub fn Replica.load(edit self, page: Page) {
+  proved require @has_whole_log()
+
   @journal.add_page(page)
   @records.load(page)
 }
 
 // Adds the next `count` of the commits that a move's source has made.
 pub fn Replica.catch_up(edit self, source: Records, count: Size) {
-  @journal.add_commits(source.commits_after(@latest())[..count])
+  commits = source.commits_after(@latest())[..count]
+  @journal.add_commits(commits)
   @records.catch_up(source, count)
+  proof contents.holds_after_commits(old @journal.saved, old @records, @records, commits)
 }
 
 pub fn Replica.set_role(edit self, role: Role) { @journal.set_role(role) }

@@ -6,6 +6,7 @@ pub spec fn fits(owner: Replica, move: Move) -> Bool {
   match move {
     :sending(destination) => {
       destination.running.is_empty()
+        and destination.has_whole_log()
         and owner.records.horizon <= destination.latest() <= owner.latest()
     }
     :draining(source) => {

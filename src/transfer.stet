@@ -20,6 +20,8 @@ pub spec fn is_faithful(source: Records, destination: Replica) -> Bool {
 // Returns true if the destination now has every commit. The caller then has to switch before the
 // source makes another.
 pub fn advance(source: Records, edit destination: Replica) -> Bool {
+  proved require destination.has_whole_log()
+  claim destination.has_whole_log()
   claim if is_faithful(source, old destination) { is_faithful(source, destination) }
   claim if succeeds and result {
     destination.role() is :catching_up(_) and destination.latest() == source.latest()
