@@ -26,6 +26,8 @@ pub spec fn Contents.get(self, key: Text, version: Version) -> Record? {
 
 // The log has every snapshot that these records have, and no later commit.
 pub spec fn Contents.holds(self, records: Records) -> Bool {
+  opaque
+
   @snapshot <= records.horizon and @latest() == records.latest() and every key: Text {
     every version in records.horizon..=records.latest() {
       @get(key, version) == records.get(key, version)
@@ -60,43 +62,50 @@ spec fn record_at(
   record_at(first, snapshot, commits, key, version - 1)
 }
 
-// If the log and the records get the same commits, the log still holds the records.
-pub proof fn holds_after_commits(
-  log: Contents,
-  before: Records,
-  after: Records,
-  commits: [Writes],
-) {
-  require log.holds(before) and after.extends(before, commits)
-  claim log.with_commits(commits).holds(after)
+// The log has these records' snapshots as far as it goes, and these commits lead to the rest.
+pub spec fn Contents.lacks_only(self, commits: [Writes], records: Records) -> Bool {
+  @snapshot <= records.horizon <= @latest()
+    and @latest() + commits.size == records.latest()
+    and every key: Text {
+      every version in records.horizon..=records.latest() {
+        if version <= @latest() {
+          @get(key, version) == records.get(key, version)
+        } else {
+          records.follows(key, commits[version - @latest() - 1], version)
+        }
+      }
+    }
+}
+
+pub proof fn holds_with_commits(log: Contents, commits: [Writes], records: Records) {
+  require log.lacks_only(commits, records)
+  claim log.with_commits(commits).holds(records)
 
   prove every key: Text {
-    every version in after.horizon..=after.latest() {
-      log.with_commits(commits).get(key, version) == after.get(key, version)
+    every version in records.horizon..=records.latest() {
+      log.with_commits(commits).get(key, version) == records.get(key, version)
     }
   } by {
-    agrees_after_commits(log, before, after, commits, key, version)
+    agrees_with_commits(log, commits, records, key, version)
   }
 }
 
-proof fn agrees_after_commits(
+proof fn agrees_with_commits(
   log: Contents,
-  before: Records,
-  after: Records,
   commits: [Writes],
+  records: Records,
   key: Text,
   version: Version,
 ) {
-  require log.holds(before) and after.extends(before, commits)
-  require after.horizon <= version <= after.latest()
-  claim log.with_commits(commits).get(key, version) == after.get(key, version)
+  require log.lacks_only(commits, records) and records.horizon <= version <= records.latest()
+  claim log.with_commits(commits).get(key, version) == records.get(key, version)
   decreases version
 
-  if version <= before.latest() {
+  if version <= log.latest() {
     commits_keep_the_past(log, commits, key, version)
   } else {
-    agrees_after_commits(log, before, after, commits, key, version - 1)
-    prove after.follows(key, commits[version - before.latest() - 1], version)
+    agrees_with_commits(log, commits, records, key, version - 1)
+    prove records.follows(key, commits[version - log.latest() - 1], version)
   }
 }
 

@@ -5,7 +5,7 @@ import system { LogLevel, LogRecord }
 import server/wal
 import ./contents { Contents }
 import ./history { Version }
-import ./records { Page, Records, Writes }
+import ./records { Page, Records, Writes, is_after }
 import ./roles { Role }
 import ./stores { Place }
 
@@ -21,6 +21,8 @@ claim every entry: Entry {
   bytes.is_copy(bytes.try_decode<Entry>(bytes.encode(entry)), entry)
 }
 
+fn no_entries() -> ProofOnly<Contents> { proof_only(contents.started(:blank, 0)) }
+
 spec fn with_entry(log: Contents, entry: Entry) -> Contents {
   match entry {
     :start(role, snapshot) => contents.started(role, snapshot)
@@ -35,7 +37,7 @@ type Replay { role: Role, records: Records, seen: ProofOnly<Contents> }
   claim @seen.role == @role and @seen.is_replayed_as(@records)
 
 fn Replay.new() -> Replay {
-  Replay { role: :blank, records: Records(0), seen: proof_only(contents.started(:blank, 0)) }
+  Replay { role: :blank, records: Records(0), seen: no_entries() }
 }
 
 fn Replay.apply(edit self, take entry: Entry) {
@@ -48,7 +50,7 @@ fn Replay.apply(edit self, take entry: Entry) {
     :commits(commits) => {
       spec added = commits
       @records.commit_all(commits)
-      proof contents.holds_after_commits(old @seen, old @records, @records, added)
+      proof contents.holds_with_commits(old @seen, added, @records)
     }
     :role(role) => @role = role
   }
@@ -68,8 +70,7 @@ pub fn Journal.create(take place: Place, take role: Role, snapshot: Version) -> 
   }
 
   place.create()
-  var log = open_log(place, _ => false)
-  var saved: ProofOnly<Contents> = proof_only(contents.started(:blank, 0))
+  var log = open_log(place, _ => false), saved = no_entries()
   with Log = Silence {} { append(edit log, edit saved, place, :start(role, snapshot)) }
   Journal { place, role, log, saved }
 }
@@ -102,21 +103,56 @@ pub fn Journal.set_role(edit self, role: Role) {
 
 // Once the log has grown enough, replaces it with just what `records` still holds.
 pub fn Journal.compact_if_due(edit self, records: Records) {
-  role = @role
-  @log.checkpoint_if_due(put => {
-    put(bytes.encode(Entry.start(role, records.horizon)))
-    var last_key: Text? = none
-    loop {
-      page = records.page(records.horizon, after: last_key, limit: records_per_checkpoint_page)
-      if page.is_empty() { break }
-      last_key = page.key_at(page.size - 1)
-      put(bytes.encode(Entry.page(page)))
+  proved require @saved.holds(records)
+  claim @saved.holds(records)
+
+  var compaction = Compaction { role: copy @role, records, left: @saved }
+  @log.checkpoint_if_due(put => compaction.write(put))
+  @saved = compaction.left
+}
+
+// If a compaction fails or is killed, either the old log or the new one is left. The library
+// doesn't say which, so the claim is proved of both, and callers may rely on nothing more.
+type Compaction { role: Role, records: read Records, left: ProofOnly<Contents> }
+  claim @left.role == @role and @left.holds(@records)
+
+fn Compaction.write(edit self, put: fn([u8])) { @left = write_compacted(@role, @records, put) }
+
+// Returns what the entries that it wrote say.
+fn write_compacted(role: Role, records: Records, put: fn([u8])) -> ProofOnly<Contents> {
+  claim result.role == role and result.holds(records)
+
+  horizon = records.horizon
+  var written = no_entries(), last_key: Text? = none
+  put_entry(put, edit written, :start(role, horizon))
+  loop {
+    invariant written.role == role and written.snapshot == horizon and written.commits.is_empty()
+    invariant every key: Text {
+      written.get(key, horizon)
+        == if is_after(key, last_key) { none } else { records.get(key, horizon) }
     }
 
-    for writes in records.commits_after(records.horizon) {
-      put(bytes.encode(Entry.commits([writes])))
-    }
-  })
+    page = records.page(horizon, after: last_key, limit: records_per_checkpoint_page)
+    if page.is_empty() { break }
+    last_key = page.key_at(page.size - 1)
+    put_entry(put, edit written, :page(page))
+  }
+
+  spec snapshot = written
+  commits = records.commits_after(horizon)
+  for index, writes in commits {
+    invariant identical(written, snapshot.with_commits(commits[..index]))
+
+    put_entry(put, edit written, :commits([writes]))
+  }
+
+  proof contents.holds_with_commits(snapshot, commits, records)
+  written
+}
+
+fn put_entry(put: fn([u8]), edit written: ProofOnly<Contents>, entry: Entry) {
+  put(bytes.encode(entry))
+  written = proof_only(with_entry(written, entry))
 }
 
 fn open_log(place: Place, replay: fn([u8]) -> Bool) -> wal.BlockingLog {

@@ -74,6 +74,9 @@ pub spec fn is_after(key: Text, cursor: Text?) -> Bool {
 // Returns the snapshot's first `limit` records whose keys come after `after`.
 pub fn Records.page(self, snapshot: Version, after: Text?, limit: Int) -> Page {
   claim every key, record in result { @get(key, snapshot) == record }
+  claim every key, _ in result {
+    is_after(key, after) and key <= result.key_at(result.size - 1)
+  }
 
   // It skips no record, up to its last one, or up to the end if it isn't full.
   claim every key: Text {
@@ -87,7 +90,9 @@ pub fn Records.page(self, snapshot: Version, after: Text?, limit: Int) -> Page {
   for entry in entries {
     invariant _rest.is_valid() and not _rest.is_reversed()
     invariant every left in _rest.entries() { @by_key.get(left.key) == left.value }
+    invariant every left in _rest.entries() { is_after(left.key, after) }
     invariant every key, record in page { @get(key, snapshot) == record }
+    invariant every key, _ in page { is_after(key, after) and key <= page.key_at(page.size - 1) }
     invariant every key, _ in page {
       every left in _rest.entries() { key < left.key }
     }

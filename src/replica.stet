@@ -104,7 +104,7 @@ pub fn Replica.find_conflict(self, writes: Writes, since: Version) -> Text? {
 pub fn Replica.commit(edit self, take writes: Writes) {
   @journal.add_commits([writes])
   @records.commit(writes)
-  proof contents.holds_after_commits(old @journal.saved, old @records, @records, [old writes])
+  proof contents.holds_with_commits(old @journal.saved, [old writes], @records)
   @journal.compact_if_due(@records)
 }
 
@@ -121,7 +121,7 @@ pub fn Replica.catch_up(edit self, source: Records, count: Size) {
   commits = source.commits_after(@latest())[..count]
   @journal.add_commits(commits)
   @records.catch_up(source, count)
-  proof contents.holds_after_commits(old @journal.saved, old @records, @records, commits)
+  proof contents.holds_with_commits(old @journal.saved, commits, @records)
 }
 
 pub fn Replica.set_role(edit self, role: Role) { @journal.set_role(role) }

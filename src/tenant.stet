@@ -9,7 +9,8 @@ part tenant_terms
 import ./history { Record, Version, is_written }
 import ./journal { Journal }
 import ./pacing { Pace }
-import ./replica { Replica, Seen }
+import ./records { Writes }
+import ./replica { Replica, Seen, Transaction }
 import ./roles { Plan }
 import ./stores { Name, Place, StoreError }
 import ./transfer
@@ -124,8 +125,7 @@ pub fn Tenant.rollback(edit self, id: Text) {
   require @is_running(id)
   claim @leaves_others_alone(old self, id) and not @is_running(id)
 
-  _ = @home(id).end(id)
-  @sweep_if_due()
+  _ = @end(id)
 }
 
 // Of two overlapping transactions that write one record, the first to commit wins.
@@ -175,13 +175,50 @@ pub fn Tenant.commit(edit self, id: Text) -> Outcome {
   }
 
   conflict = @find_conflict(id)
-  transaction = @home(id).end(id)
-  @sweep_if_due()
+  transaction = @end(id)
   if conflict is some((key, store)) { return :conflict(key, store) }
   if transaction.writes.is_empty() { return :read_only }
 
-  @owner.commit(transaction.writes)
+  @publish(transaction.writes)
   :committed(@owner.latest())
+}
+
+// `commit` is split into this and `publish` so that its proof stays quick.
+fn Tenant.end(edit self, id: Text) -> Transaction {
+  require @is_running(id)
+  claim @leaves_others_alone(old self, id) and not @is_running(id)
+  claim if (old self).is_copy_right() { @is_copy_right() }
+  claim every key: Text {
+    @current(key) == (old self).current(key)
+      and result.writes.has(key) == (old self).has_written(id, key)
+      and if result.writes.get(key) is some(value) {
+        (old self).view(id, key)?.seen?.value == value
+      }
+  }
+
+  transaction = @home(id).end(id)
+  @sweep_if_due()
+  transaction
+}
+
+fn Tenant.publish(edit self, take writes: Writes) {
+  claim if (old self).is_copy_right() { @is_copy_right() }
+  claim every id: Text {
+    every key: Text {
+      @view(id, key) == overtaken_if(succeeds and (old writes).has(key), (old self).view(id, key))
+    }
+  }
+
+  claim if succeeds {
+    every key: Text {
+      match (old writes).get(key) {
+        some(value) => is_written(@current(key), value, @owner.latest())
+        none => @current(key) == (old self).current(key)
+      }
+    }
+  }
+
+  @owner.commit(writes)
 }
 
 pub fn Tenant.start_move(edit self, store: Name, pace: Pace) {
@@ -295,6 +332,10 @@ fn Tenant.find_conflict(self, id: Text) -> (Text, Name)? {
 // Forgets the versions that nothing needs. That looks at every running transaction, so it waits
 // until as many have ended.
 fn Tenant.sweep_if_due(edit self) {
+  claim every id: Text {
+    every key: Text { @view(id, key) == (old self).view(id, key) }
+  }
+
   @ends_since_sweep += 1
   if @ends_since_sweep < @owner.running.size { return }
 
