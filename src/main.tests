@@ -280,6 +280,16 @@ test "a destination that fails stops the move, and not the script" with scenario
   })
 }
 
+test "the next run can resume a move whose destination failed, with later commits" with scenarios {
+  before = "move acme west batch=2 lag=0 paused{"\nstep acme".repeat(each(0..=2))}"
+  after = "step acme\nbegin t acme\ndelete t a\nput t c 2\ncommit t"
+  with_records(() => {
+    expect run_with_failure(before, each(0, 1), after).0 == 1
+    expect run_script("wait acme\nclear acme").stdout.ends_with("acme: in west\n")
+    expect saved_records() == "b = 1 (version 1), c = 2 (version 2)"
+  })
+}
+
 test "a failure as the stores change roles ends the run, before it can commit" with scenarios {
   before = "begin t acme\nput t a 2\nmove acme west paused\nstep acme"
   after = "{each("step", "resume", "wait")} acme\ncommit t"

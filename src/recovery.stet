@@ -1,9 +1,12 @@
 // Opens a tenant from whatever the last run left in the stores, however that run ended.
+part recovery_terms
+
 import system
 import ./replica { Replica }
 import ./roles
-import ./stores { Name, Place, Root }
+import ./stores { Name, Place, Root, StoreError }
 import ./tenant { Move, Tenant }
+import ./transfer
 
 // The stores are in a state that no kill can cause, as when one was lost or restored by hand.
 pub data Inconsistent { tenant: Name, reason: Text }
@@ -12,7 +15,7 @@ pub data Inconsistent { tenant: Name, reason: Text }
 pub fn open_tenant(root: Root, name: Name) -> Tenant? {
   var copies = List<Replica>(), unreadable = List<Place>()
   for place in stores.places(root, name) {
-    invariant every opened in copies { opened.running.is_empty() and opened.has_whole_log() }
+    invariant every opened in copies { is_fresh(opened) }
 
     found = open_copy(place) catch e {
       Log.line("handover: can't read {name} in {e.store}: {system.unquoted_line(e.reason)}")
@@ -24,12 +27,33 @@ pub fn open_tenant(root: Root, name: Name) -> Tenant? {
   }
 
   if copies.is_empty() and unreadable.is_empty() { return none }
+  recover(name, copies, unreadable)
+}
+
+fn recover(name: Name, take copies: List<Replica>, unreadable: [Place]) -> Tenant {
+  proved require every opened in copies { is_fresh(opened) }
+  claim if succeeds { result.is_accepting() and result.has_one_owner() }
+  claim if (old copies).size >= 3 { fails Inconsistent }
+
+  // However a run ended, the next one carries on from there, unless it can't write.
+  claim every earlier: Tenant {
+    if were_left_by(earlier, old copies) {
+      if succeeds { carries_on_from(earlier, result) } else { fails StoreError }
+    }
+  }
+
   if copies.size > 2 {
     fail Inconsistent { tenant: name, reason: "more than two stores have it" }
   }
 
   position = roles.find_owner(copies.map(found => found.standing()))
     else fail Inconsistent { tenant: name, reason: "there isn't exactly one store that owns it" }
+
+  prove every earlier: Tenant {
+    if were_left_by(earlier, copies) { can_carry_on(earlier, copies, position) }
+  } by {
+    copies_can_carry_on(earlier, copies, position)
+  }
 
   var owner = copies.remove(position)
   if owner.role() is not :owner { owner.set_role(:owner) }

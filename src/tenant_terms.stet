@@ -5,12 +5,14 @@ part of tenant
 pub spec fn fits(owner: Replica, move: Move) -> Bool {
   match move {
     :sending(destination) => {
-      destination.running.is_empty()
+      destination.role().source() is not none
+        and destination.running.is_empty()
         and destination.has_whole_log()
         and owner.records.horizon <= destination.latest() <= owner.latest()
     }
     :draining(source) => {
-      source.latest() <= owner.latest()
+      source.role() is :retired(_)
+        and source.latest() <= owner.latest()
         and (source.running.is_empty() or owner.records.horizon <= source.latest())
         and every id, _ in source.running { not owner.running.has(id) }
     }

@@ -8,7 +8,7 @@ pub spec fn is_faithful(source: Records, destination: Replica) -> Bool {
   if destination.role() is not :copying(_) { return destination.records.is_copy_of(source) }
 
   snapshot = destination.latest()
-  every key: Text {
+  destination.records.horizon == snapshot and every key: Text {
     every copied: Text {
       if destination.records.has(copied) and key <= copied {
         destination.records.get(key, snapshot) == source.get(key, snapshot)
