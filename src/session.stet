@@ -20,10 +20,30 @@ pub unique type Session {
   moving: Set<Name> = Set(),  // the tenants whose moves take a step after each statement
   pub readonly has_trouble: Bool = false,
 }
+  // A tenant is never closed, or opened afresh, while it has a transaction or a move that's
+  // running.
+  claim every id, name in @transactions {
+    @tenants.get(name) is some(customer) and customer.is_running(id)
+  }
+  claim every name in @moving {
+    @tenants.get(name) is some(customer) and customer.move is :sending(_)
+  }
+  // Nothing that's done to a move or to another tenant disturbs a transaction.
+  claim every method except [run, finish, begin, operate] { @has_views_of(old self) }
+
+spec fn Session.has_views_of(self, earlier: Session) -> Bool {
+  identical(@transactions, earlier.transactions) and every id, name in @transactions {
+    every key: Text {
+      @tenants.get(name)?.view(id, key) == earlier.tenants.get(name)?.view(id, key)
+    }
+  }
+}
 
 pub fn Session.new(take root: Root) -> Session { Session { root } }
 
 pub fn Session.run(edit self, statement: Statement) {
+  claim if statement is :create(_, _) | :on_tenant(_, _) { @has_views_of(old self) }
+
   match statement {
     :create(name, store) => @create(name, store)
     :begin(id, name) => @begin(id, name)
@@ -32,7 +52,7 @@ pub fn Session.run(edit self, statement: Statement) {
     :kill => tasks.quit(killed_exit_code)
   }
 
-  for name in @moving.keys() { @advance(name) }
+  @advance_all()
 }
 
 // Rolls back the transactions that the script left running, and waits for the moves that aren't
@@ -139,12 +159,28 @@ fn Session.resume(edit self, name: Name) {
 }
 
 fn Session.wait_for_switch(edit self, name: Name) {
-  while @moving.has(name) { @advance(name) }
+  while @moving.has(name) {
+    invariant @has_views_of(old self)
+
+    @advance(name)
+  }
 }
 
 fn Session.step(edit self, name: Name) {
-  @tenants[name].advance_move()
+  @tenants[name].advance_move() catch failure {
+    @moving.swap_remove(name)
+    fail failure
+  }
+
   if @tenants[name].move is not :sending(_) { @moving.swap_remove(name) }
+}
+
+fn Session.advance_all(edit self) {
+  for name in @moving.keys() {
+    invariant @has_views_of(old self)
+
+    @advance(name)
+  }
 }
 
 // Takes a step in the background, which is only reported if it starts a new phase.
@@ -160,7 +196,6 @@ fn Session.show_status(self, name: Name) {
 }
 
 fn Session.report_failed_move(edit self, name: Name, failure: MoveFailed) {
-  @moving.swap_remove(name)
   @report_trouble(name, "store {failure.cause.store} failed, {failure.cause.reason}")
   @show_status(name)
 }

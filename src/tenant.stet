@@ -52,6 +52,9 @@ pub unique type Tenant {
       every key: Text { @view(id, key) == (old self).view(id, key) }
     }
   }
+  claim every pub method except [start_move, advance_move, cancel_move] {
+    (@move is :sending(_)) == (old @move is :sending(_))
+  }
   // A copy that's right stays right, whatever is committed meanwhile.
   claim every pub method {
     if (old self).is_copy_right() { @is_copy_right() }
@@ -131,8 +134,14 @@ pub fn Tenant.rollback(edit self, id: Text) {
 // Of two overlapping transactions that write one record, the first to commit wins.
 pub fn Tenant.commit(edit self, id: Text) -> Outcome {
   require @is_running(id)
-  claim not @is_running(id)
-  claim if fails { Journal.add_commits failed }
+  claim every other: Text {
+    @is_running(other) == (other != id and (old self).is_running(other))
+  }
+
+  claim if fails {
+    Journal.add_commits failed and @leaves_others_alone(old self, id)
+  }
+
   claim if succeeds and result is :read_only {
     every key: Text { not (old self).has_written(id, key) }
   }
