@@ -2,10 +2,18 @@
 import cli
 import io
 import system { Stdout }
+import server/wal
+import ./journal
 import ./recovery { Inconsistent }
 import ./script { Mistake }
 import ./session { Session }
 import ./stores { Root, StoreError }
+import ./tenant
+
+// The claims about what's saved and removed are on these functions, so nothing may go around them.
+claim never uses wal.BlockingLog.append except [journal.append]
+claim never uses wal.BlockingLog.checkpoint_if_due except [journal.Journal.compact_if_due]
+claim never uses stores.Place.remove except [tenant.Tenant.remove_copy, recovery.open_copy]
 
 // Runs a script of transactions, and of moves that take a tenant from one store to another.
 data Options {

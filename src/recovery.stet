@@ -69,6 +69,10 @@ fn recover(name: Name, take copies: List<Replica>, unreadable: [Place]) -> Tenan
 }
 
 fn open_copy(place: Place) -> Replica? {
+  claim before Place.remove(_) {
+    any Replica.open returned opened { opened.role() is :blank }
+  }
+
   if not place.exists() {
     place.empty_trash()
     return none

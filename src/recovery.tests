@@ -1,4 +1,5 @@
 import file_details
+import io
 import system { FakeDisk }
 import ./pacing { Pace }
 import ./roles { Plan, Role }
@@ -113,4 +114,24 @@ test "the owner's copy isn't cleared through a link to its store" {
   var acme = open_acme()
   expect acme.clear() fails tenant.MoveFailed { .. }
   expect place("east").exists()
+}
+
+// The fake disk can't mount a store twice, so a link stands in for that.
+test "a copy isn't removed if it's the owner's own folder under another name" {
+  leave_copy("east", :owner)
+  file_details.make_symlink("east", "data/west")
+  var acme = open_acme()
+  expect acme.cancel_move() fails tenant.MoveFailed {
+    cause: StoreError { reason: "it's another name for east", .. },
+  }
+}
+
+test "a copy that's only a link to the owner's can be cleared" {
+  leave_copy("east", :owner)
+  io.make_folders("data/west")
+  file_details.make_symlink("../east/acme.handover", "data/west/acme.handover")
+  var acme = open_acme()
+  acme.clear()
+  _ = take acme
+  expect open_acme().move is :idle
 }

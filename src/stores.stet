@@ -2,6 +2,7 @@
 // There's no catalog beside the stores, so nothing can disagree with what they say themselves.
 import file_details
 import io
+import unix
 
 // The name of a store or a tenant. It has no capitals, since some disks ignore case.
 pub type Name = Text where is_name(it)
@@ -48,6 +49,17 @@ pub fn Place.create(self) {
   } catch e {
     fail @error("{e}")
   }
+}
+
+// One store can be mounted under two names. The "other" copy is then the owner's own.
+pub fn Place.check_apart_from(self, owner: Place) {
+  if @metadata() is some(found) and owner.metadata() is some(owned) and found.is_same_file(owned) {
+    fail @error("it's another name for {owner.store}")
+  }
+}
+
+fn Place.metadata(self) -> unix.Metadata? {
+  file_details.metadata(@folder(), follow: false) catch e { fail @error("{e}") }
 }
 
 // The folder is renamed first, so that a kill can't leave part of a copy under the tenant's name.

@@ -307,8 +307,20 @@ pub fn Tenant.clear(edit self) {
 }
 
 fn Tenant.remove_copy(edit self, place: Place) {
+  claim before Place.remove(removed) {
+    any Place.check_apart_from(checked, owner) returned _ {
+      identical(checked, removed) and identical(owner, (old self).owner.place())
+    }
+  }
+
   @move = :stranded(place)
-  place.remove() catch cause { fail MoveFailed { cause } }
+  {
+    place.check_apart_from(@owner.place())
+    place.remove()
+  } catch cause {
+    fail MoveFailed { cause }
+  }
+
   @move = :idle
 }
 
