@@ -27,10 +27,11 @@ test "a switch that was half made is completed" {
 
 test "a copy that's incomplete, or wasn't chosen, is never made the owner" {
   leave_copy("east", :retired("west"))
-  match each(0..4) {
+  match each(0..5) {
     0 => leave_copy("west", :copying(from_east))
     1 => leave_copy("west", :catching_up(from_east), latest: 4)
     2 => leave_copy("north", :catching_up(from_east))
+    3 => leave_copy("west", :catching_up(Plan { ..from_east, from: "north" }))
     else => {}
   }
 

@@ -78,3 +78,13 @@ test "a destination that fails stops the move, and not the transactions" {
   tenant.cancel_move()
   tenant.move_to("west")
 }
+
+// Otherwise a move to a third store could leave three copies, and the tenant wouldn't open.
+test "a destination that fails as it's created has to be removed before the next move" {
+  var tenant = busy_tenant()
+  Fs.failing_syncs = 1
+  expect tenant.start_move("west", Pace {}) fails MoveFailed { .. }
+  expect tenant.start_move("north", Pace {}) fails :unfinished_move
+  tenant.cancel_move()
+  tenant.move_to("north")
+}
