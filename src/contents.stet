@@ -105,7 +105,6 @@ proof fn agrees_with_commits(
     commits_keep_the_past(log, commits, key, version)
   } else {
     agrees_with_commits(log, commits, records, key, version - 1)
-    prove records.follows(key, commits[version - log.latest() - 1], version)
   }
 }
 

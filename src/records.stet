@@ -204,7 +204,6 @@ pub fn Records.commit_all(edit self, take commits: List<Writes>) {
 
   for index, writes in take commits {
     invariant @extends(old self, (old commits)[..index])
-    invariant if index == 0 { identical(self, old self) }
 
     @commit(writes)
   }

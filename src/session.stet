@@ -159,11 +159,7 @@ fn Session.resume(edit self, name: Name) {
 }
 
 fn Session.wait_for_switch(edit self, name: Name) {
-  while @moving.has(name) {
-    invariant @has_views_of(old self)
-
-    @advance(name)
-  }
+  while @moving.has(name) { @advance(name) }
 }
 
 fn Session.step(edit self, name: Name) {
@@ -176,11 +172,7 @@ fn Session.step(edit self, name: Name) {
 }
 
 fn Session.advance_all(edit self) {
-  for name in @moving.keys() {
-    invariant @has_views_of(old self)
-
-    @advance(name)
-  }
+  for name in @moving.keys() { @advance(name) }
 }
 
 // Takes a step in the background, which is only reported if it starts a new phase.

@@ -270,6 +270,7 @@ pub fn Tenant.advance_move(edit self) {
 // kill comes before the destination's entry, recovery adds that.
 fn Tenant.switch(edit self, to: Name) {
   proved require @move is :sending(copied) and copied.latest() == @owner.latest()
+  claim if succeeds { @is_accepting() }
 
   @owner.set_role(:retired(to))
   :sending(destination) =
