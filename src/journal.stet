@@ -16,7 +16,7 @@ type Entry = start(role: Role, snapshot: Version) | page(Page) | commits(List<Wr
 
 Entry is Bytes { is_saved = true }
 
-// Each entry is read back as it was written.
+// An entry's bytes decode to that entry.
 claim every entry: Entry {
   bytes.is_copy(bytes.try_decode<Entry>(bytes.encode(entry)), entry)
 }

@@ -4,7 +4,7 @@ part recovery_terms
 import system
 import ./replica { Replica }
 import ./roles
-import ./stores { Name, Place, Root, StoreError }
+import ./stores { Name, Place, Root }
 import ./tenant { Move, Tenant }
 import ./transfer
 
@@ -35,10 +35,14 @@ fn recover(name: Name, take copies: List<Replica>, unreadable: [Place]) -> Tenan
   claim if succeeds { result.is_accepting() and result.has_one_owner() }
   claim if (old copies).size >= 3 { fails Inconsistent }
 
-  // However a run ended, the next one carries on from there, unless it can't write.
+  // The next run carries on from wherever the last one ended, unless it can't complete a switch.
   claim every earlier: Tenant {
     if were_left_by(earlier, old copies) {
-      if succeeds { carries_on_from(earlier, result) } else { fails StoreError }
+      if succeeds {
+        carries_on_from(earlier, result)
+      } else {
+        Replica.set_role failed and not earlier.is_accepting()
+      }
     }
   }
 

@@ -3,6 +3,7 @@ import io
 import system { FakeDisk }
 import ./pacing { Pace }
 import ./roles { Plan, Role }
+import ./stores { StoreError }
 
 with Fs, Disk, FileInfo, FileControl = FakeDisk.new()
 
