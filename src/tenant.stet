@@ -269,8 +269,12 @@ pub fn Tenant.advance_move(edit self) {
 // The source's entry decides the switch. It comes first, so that there are never two owners. If a
 // kill comes before the destination's entry, recovery adds that.
 fn Tenant.switch(edit self, to: Name) {
-  proved require @move is :sending(copied) and copied.latest() == @owner.latest()
+  proved require @move is :sending(copied)
+    and copied.store() == to
+    and copied.role() is :catching_up(_)
+    and copied.latest() == @owner.latest()
   claim if succeeds { @is_accepting() }
+  claim if (old self).is_accepting() and (old self).has_one_owner() { @has_one_owner() }
 
   @owner.set_role(:retired(to))
   :sending(destination) =
