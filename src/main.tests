@@ -498,3 +498,23 @@ test "a move isn't resumed if a compaction dropped commits that it lacks" with s
     expect saved_records() == "b = 1 (version 1), c = 2 (version 2), d = 3 (version 3)"
   })
 }
+
+test "a move isn't resumed if its copy has a commit that a restored source lacks" with scenarios {
+  log = "data/east/acme.handover/log.0"
+  move = "move acme west batch=2 paused{"\nstep acme".repeat(each(1, 2))}"
+  transcript = """
+    wait acme
+    > acme: in east, the copy in west is unusable and can be cleared
+    cancel acme
+    > acme: in east
+    """
+  with_records(() => {
+    backup = read_file_bytes(log) else panic("east has a log")
+    expect run_script("begin t acme\nput t a undone\ncommit t\n{move}").exit_code == 0
+    write_file(log, backup)
+    expect run_script("begin t acme\nput t a 2\ncommit t").exit_code == 0
+
+    expect_transcript(transcript)
+    expect saved_records() == "a = 2 (version 2), b = 1 (version 1), c = 1 (version 1)"
+  })
+}
