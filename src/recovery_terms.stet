@@ -30,7 +30,6 @@ spec fn carries_on_from(earlier: Tenant, opened: Tenant) -> Bool {
     and (every key: Text { opened.current(key) == earlier.current(key) })
     and (opened.move is :sending(_)) == (earlier.move is :sending(_))
     and (opened.move is :draining(_)) == (earlier.move is :draining(_))
-    and if earlier.is_copy_right() { opened.is_copy_right() }
 }
 
 spec fn is_rebuilt(earlier: Replica, opened: Replica) -> Bool {
@@ -51,15 +50,13 @@ proof fn replay_rebuilds_memory(earlier: Replica, opened: Replica) {
   claim is_rebuilt(earlier, opened)
 }
 
-// Both copies were rebuilt, and a move's copy is as faithful as it was.
+// Both copies were rebuilt, and a move's copy is still faithful.
 spec fn can_carry_on(earlier: Tenant, copies: [Replica], owner: Int) -> Bool {
   0 <= owner < copies.size and is_rebuilt(earlier.owner, copies[owner]) and match earlier.move {
     :sending(destination) => {
       copies.size == 2
         and is_rebuilt(destination, copies[1 - owner])
-        and if earlier.is_copy_right() {
-          transfer.is_faithful(copies[owner].records, copies[1 - owner])
-        }
+        and transfer.is_faithful(copies[owner].records, copies[1 - owner])
     }
     :draining(source) => copies.size == 2 and is_rebuilt(source, copies[1 - owner])
     :idle | :stranded(_) => true

@@ -129,6 +129,13 @@ pub fn Replica.set_role(edit self, role: Role) { @journal.set_role(role) }
 // Forgets the snapshots before `needed`, except for those that transactions here are reading.
 pub fn Replica.forget_before(edit self, needed: Version) {
   require @records.horizon <= needed <= @latest()
+  claim @records.horizon <= needed and @latest() == (old self).latest()
+  claim every key: Text {
+    every snapshot in @records.horizon..=@latest() {
+      @records.get(key, snapshot) == (old @records).get(key, snapshot)
+        and @records.has_changed(key, snapshot) == (old @records).has_changed(key, snapshot)
+    }
+  }
 
   var horizon = needed
   for _, transaction in @running { horizon = min(horizon, transaction.snapshot) }

@@ -45,6 +45,7 @@ pub unique type Tenant {
   ends_since_sweep: Size = 0,
 }
   claim fits(@owner, @move)
+  claim is_copy_right(@owner, @move)
   // Nothing that a move does, even if it fails, ends a transaction, changes what it sees or has
   // written, or gives it a conflict.
   claim every pub method except [begin, write, rollback, commit] {
@@ -55,15 +56,9 @@ pub unique type Tenant {
   claim every pub method except [start_move, advance_move, cancel_move] {
     (@move is :sending(_)) == (old @move is :sending(_))
   }
-  // A copy that's right stays right, whatever is committed meanwhile.
-  claim every pub method {
-    if (old self).is_copy_right() { @is_copy_right() }
-  }
-  // So only a commit changes what a new transaction would see, and a switch doesn't.
+  // Only a commit changes what a new transaction would see, and a switch doesn't.
   claim every pub method except [commit] {
-    if (old self).is_copy_right() {
-      every key: Text { @current(key) == (old self).current(key) }
-    }
+    every key: Text { @current(key) == (old self).current(key) }
   }
   // Wherever a failed write stops a call, even halfway through the switch, the two stores' roles
   // name one owner.
@@ -72,7 +67,7 @@ pub unique type Tenant {
   }
 
 pub fn Tenant.new(take owner: Replica, take move: Move = :idle) -> Tenant {
-  proved require fits(owner, move)
+  proved require fits(owner, move) and is_copy_right(owner, move)
 
   Tenant { owner, move }
 }
@@ -196,7 +191,6 @@ pub fn Tenant.commit(edit self, id: Text) -> Outcome {
 fn Tenant.end(edit self, id: Text) -> Transaction {
   require @is_running(id)
   claim @leaves_others_alone(old self, id) and not @is_running(id)
-  claim if (old self).is_copy_right() { @is_copy_right() }
   claim every key: Text {
     @current(key) == (old self).current(key)
       and result.writes.has(key) == (old self).has_written(id, key)
@@ -211,7 +205,6 @@ fn Tenant.end(edit self, id: Text) -> Transaction {
 }
 
 fn Tenant.publish(edit self, take writes: Writes) {
-  claim if (old self).is_copy_right() { @is_copy_right() }
   claim every id: Text {
     every key: Text {
       @view(id, key) == overtaken_if(succeeds and (old writes).has(key), (old self).view(id, key))

@@ -20,6 +20,15 @@ pub spec fn fits(owner: Replica, move: Move) -> Bool {
   }
 }
 
+// A move only ever builds on a copy that agrees with its source.
+pub spec fn is_copy_right(owner: Replica, move: Move) -> Bool {
+  if move is :sending(destination) {
+    transfer.is_faithful(owner.records, destination)
+  } else {
+    true
+  }
+}
+
 // One record, from the side of one running transaction. The claims on `begin` and `commit` say that
 // it's overtaken exactly when an overlapping transaction has committed a write to it.
 pub spec data View { seen: Seen?, is_written: Bool, is_overtaken: Bool }
@@ -62,14 +71,6 @@ pub spec fn Tenant.leaves_others_alone(self, earlier: Tenant, id: Text) -> Bool 
 }
 
 pub spec fn Tenant.current(self, key: Text) -> Record? { @owner.records.get(key, @owner.latest()) }
-
-pub spec fn Tenant.is_copy_right(self) -> Bool {
-  if @move is :sending(destination) {
-    transfer.is_faithful(@owner.records, destination)
-  } else {
-    true
-  }
-}
 
 pub spec fn Tenant.is_accepting(self) -> Bool { @owner.role() is :owner }
 
