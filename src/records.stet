@@ -214,6 +214,19 @@ pub spec fn Records.is_copy_of(self, source: Records) -> Bool {
   every key: Text { @get(key, @latest()) == source.get(key, @latest()) }
 }
 
+// Returns true if the other records have each of these keys as it is here, in that snapshot.
+// `through` is the last key to compare.
+pub fn Records.is_matched_by(self, other: Records, snapshot: Version, through: Text?) -> Bool {
+  claim result == every key: Text {
+    if @has(key) and (if through is some(last) { key <= last } else { true }) {
+      @get(key, snapshot) == other.get(key, snapshot)
+    }
+  }
+
+  entries = if through is some(last) { @by_key.iter().at_most(last) } else { @by_key.iter() }
+  entries.all((key, changes) => changes.at(snapshot) == other.get(key, snapshot))
+}
+
 // Makes the source's next `count` commits.
 pub fn Records.catch_up(edit self, source: Records, count: Size) {
   require source.horizon <= @latest() <= source.latest() - count

@@ -95,5 +95,6 @@ fn interrupted_move(owner: Replica, take other: Replica) -> Move {
   // If the destination was away for a while, the source may have forgotten commits that it lacks.
   can_resume = other.role().source() == owner.store()
     and owner.records.horizon <= other.latest() <= owner.latest()
+    and transfer.can_continue(owner.records, other)
   if can_resume { :sending(other) } else { :stranded(other.place()) }
 }

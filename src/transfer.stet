@@ -17,6 +17,22 @@ pub spec fn is_faithful(source: Records, destination: Replica) -> Bool {
   }
 }
 
+// Compares the records themselves. Equal version numbers show nothing if a store was restored.
+pub fn can_continue(source: Records, destination: Replica) -> Bool {
+  claim result == is_faithful(source, destination)
+
+  copied = destination.records
+  snapshot = copied.latest()
+  if not copied.is_matched_by(source, snapshot, through: none) { return false }
+  if destination.role() is not :copying(_) {
+    return source.is_matched_by(copied, snapshot, through: none)
+  }
+
+  if copied.horizon != snapshot { return false }
+  last = copied.last_key() else return true
+  source.is_matched_by(copied, snapshot, through: last)
+}
+
 // Returns true if the destination now has every commit. The caller then has to switch before the
 // source makes another.
 pub fn advance(source: Records, edit destination: Replica) -> Bool {
