@@ -90,6 +90,20 @@ test "a destination that can't be read doesn't stop the owner" {
   expect open_acme().move is :stranded(stranded) and stranded.store == "west"
 }
 
+test "clearing one store that couldn't be read doesn't forget the copy in another" {
+  leave_copy("east", :owner)
+  leave_copy("west", :copying(from_east))
+  io.make_folders("data/north")
+  Fs.denied = ["data/north", "data/west"]
+  var acme = open_acme()
+  Fs.denied = []
+
+  acme.clear()
+  expect acme.start_move("south", Pace {}) fails :unfinished_move
+  acme.clear()
+  expect acme.move is :idle and not place("west").exists()
+}
+
 test "an owner that can't be read isn't replaced, or taken for missing" {
   leave_copy("east", :owner)
   if each(true, false) { leave_copy("west", :catching_up(from_east)) }
