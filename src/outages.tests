@@ -1,0 +1,115 @@
+// Moves a tenant about while stores go away and come back. Whatever the operator does meanwhile,
+// the tenant can still be opened, with its record, and moved again.
+import io
+import random
+import system { FakeDisk }
+import ./pacing { Pace }
+import ./recovery
+import ./replica { Replica }
+import ./stores { Name, Place, Root }
+import ./tenant { MoveFailed, Refusal, Tenant }
+
+with Fs, Disk, FileInfo, FileControl = FakeDisk.new()
+
+type Store = east | west | north | south
+
+type Step =
+  | restart(unreadable: List<Store>)
+  | repair(Store)
+  | move(Store)
+  | advance
+  | cancel
+  | clear
+
+fn root() -> Root { Root { path: "data" } }
+
+fn open_acme() -> Tenant {
+  recovery.open_tenant(root(), "acme") else panic("the tenant was lost")
+}
+
+fn create_acme() -> Tenant {
+  for store in Store.all { io.make_folders("data/{store}") }
+  var acme =
+    Tenant(Replica.create(Place { root: root(), store: "east", tenant: "acme" }, :owner, 0))
+  acme.begin("t")
+  acme.write("t", "a", "kept")
+  expect acme.commit("t") == :committed(1)
+  acme
+}
+
+fn count_copies() -> Int {
+  Fs.files.count((path, _) => path.ends_with("/acme.handover/log.0"))
+}
+
+fn take_step(edit acme: Tenant, step: Step) {
+  match step {
+    :repair(store) => Fs.denied.retain(path => path != "data/{store}")
+    :move(store) => acme.start_move(store.name, Pace {})
+    :advance => if acme.move is :sending(_) { acme.advance_move() }
+    :cancel => acme.cancel_move()
+    :clear => acme.clear()
+    :restart(_) => {}
+  }
+}
+
+fn expect_movable(edit acme: Tenant) {
+  for _ in Store.all {
+    acme.cancel_move() catch Refusal(_) {}
+  }
+
+  for _ in Store.all {
+    acme.clear() catch Refusal(_) {}
+  }
+
+  acme.start_move("spare", Pace {})
+  while acme.move is :sending(_) { acme.advance_move() }
+  acme.clear()
+}
+
+fn check(steps: [Step]) {
+  var acme = create_acme()
+  for step in steps {
+    if step is :restart(unreadable) {
+      away = unreadable.filter(store => store.name != acme.owner.store())
+      Fs.denied = away.map(store => "data/{store}")
+      _ = take acme
+      acme = open_acme()
+    }
+
+    take_step(edit acme, step) catch failure {
+      match failure {
+        Refusal(_) | MoveFailed(_) => {}
+        else => panic("the owner's store works")
+      }
+    }
+
+    expect count_copies() <= if acme.move is :idle { 1 } else { 2 }
+  }
+
+  Fs.denied = []
+  expect_movable(edit acme)
+  _ = take acme
+
+  var reopened = open_acme()
+  reopened.begin("t")
+  expect reopened.get("t", "a")?.value == "kept" and count_copies() == 1
+}
+
+test "no outage leaves a copy that's forgotten" (steps: List<Step>) { check(steps) }
+
+// Evenly drawn steps seldom let a move finish.
+fn draw_step(edit rng: random.Rng) -> Step {
+  match rng.below(20) {
+    0..=1 => :restart(Store.all.filter(_ => rng.below(2) == 0))
+    2..=7 => :repair(Store.all[rng.below(Store.all.size)])
+    8..=11 => :move(Store.all[rng.below(Store.all.size)])
+    12..=16 => :advance
+    17 => :cancel
+    else => :clear
+  }
+}
+
+test "no outage leaves a copy that's forgotten, through many moves" {
+  var rng = random.new(each(0..20))
+  check(List.filled_by(200, _ => draw_step(edit rng)))
+}
