@@ -66,10 +66,10 @@ fn recover(name: Name, take copies: List<Replica>, unreadable: [Place]) -> Tenan
   // second owner, and needn't stop the tenant's transactions.
   move: Move = match take copies.pop() {
     some(other) => interrupted_move(owner, other)
-    none => if unreadable.first() is some(place) { :stranded(place) } else { :idle }
+    none => :idle
   }
 
-  Tenant(owner, move)
+  Tenant(owner, move, unreadable)
 }
 
 fn open_copy(place: Place) -> Replica? {

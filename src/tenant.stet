@@ -42,10 +42,13 @@ pub data MoveFailed { cause: StoreError }
 pub unique type Tenant {
   pub readonly owner: Replica,
   pub readonly move: Move,
+  unreadable: List<Place>,  // each may have a copy, and is stranded in turn once the move is over
   ends_since_sweep: Size = 0,
 }
   claim fits(@owner, @move)
   claim is_copy_right(@owner, @move)
+  // No move can start, and make a third copy, while another store may have one.
+  claim if @move is :idle { @unreadable.is_empty() }
   // Nothing that a move does, even if it fails, ends a transaction, changes what it sees or has
   // written, or gives it a conflict.
   claim every pub method except [begin, write, rollback, commit] {
@@ -66,10 +69,19 @@ pub unique type Tenant {
     if (old self).is_accepting() and (old self).has_one_owner() { @has_one_owner() }
   }
 
-pub fn Tenant.new(take owner: Replica, take move: Move = :idle) -> Tenant {
+pub fn Tenant.new(
+  take owner: Replica,
+  take move: Move = :idle,
+  take unreadable: List<Place> = [],
+) -> Tenant {
   proved require fits(owner, move) and is_copy_right(owner, move)
 
-  Tenant { owner, move }
+  if move is :idle { move = strand_next(edit unreadable) }
+  Tenant { owner, move, unreadable }
+}
+
+fn strand_next(edit unreadable: List<Place>) -> Move {
+  if unreadable.is_empty() { :idle } else { :stranded(unreadable.remove(0)) }
 }
 
 pub fn Tenant.is_running(self, id: Text) -> Bool { @home(id).running.has(id) }
@@ -319,7 +331,7 @@ fn Tenant.remove_copy(edit self, place: Place) {
     fail MoveFailed { cause }
   }
 
-  @move = :idle
+  @move = strand_next(edit @unreadable)
 }
 
 // Returns the store where this transaction runs.
