@@ -79,6 +79,12 @@ test "a destination that fails stops the move, and not the transactions" {
   tenant.move_to("west")
 }
 
+test "a move to a store that can't be made doesn't stop the next" {
+  var tenant = busy_tenant()
+  expect tenant.start_move("too-long".repeat(40), Pace {}) fails MoveFailed { .. }
+  tenant.move_to("west")
+}
+
 // Otherwise a move to a third store could leave three copies, and the tenant wouldn't open.
 test "a destination that fails as it's created has to be removed before the next move" {
   var tenant = busy_tenant()
