@@ -1,5 +1,5 @@
-// Moves a tenant about while stores go away and come back. Whatever the operator does meanwhile,
-// the tenant can still be opened, with its record, and moved again.
+// Moves a tenant about while stores go away and come back, and to names that can't be stores.
+// Whatever the operator does, the tenant can still be opened, with its record, and moved again.
 import io
 import random
 import system { FakeDisk }
@@ -13,10 +13,16 @@ with Fs, Disk, FileInfo, FileControl = FakeDisk.new()
 
 type Store = east | west | north | south
 
+table BadStore | store: Name {
+  too_long     | "too-long".repeat(40)
+  file         | "notes"
+}
+
 type Step =
   | restart(unreadable: List<Store>)
   | repair(Store)
   | move(Store)
+  | move_astray(BadStore)
   | advance
   | cancel
   | clear
@@ -29,6 +35,7 @@ fn open_acme() -> Tenant {
 
 fn create_acme() -> Tenant {
   for store in Store.all { io.make_folders("data/{store}") }
+  Fs.files["data/notes"] = []
   var acme =
     Tenant(Replica.create(Place { root: root(), store: "east", tenant: "acme" }, :owner, 0))
   acme.begin("t")
@@ -45,6 +52,7 @@ fn take_step(edit acme: Tenant, step: Step) {
   match step {
     :repair(store) => Fs.denied.retain(path => path != "data/{store}")
     :move(store) => acme.start_move(store.name, Pace {})
+    :move_astray(bad) => acme.start_move(bad.store, Pace {})
     :advance => if acme.move is :sending(_) { acme.advance_move() }
     :cancel => acme.cancel_move()
     :clear => acme.clear()
@@ -99,12 +107,13 @@ test "no outage leaves a copy that's forgotten" (steps: List<Step>) { check(step
 
 // Evenly drawn steps seldom let a move finish.
 fn draw_step(edit rng: random.Rng) -> Step {
-  match rng.below(20) {
+  match rng.below(22) {
     0..=1 => :restart(Store.all.filter(_ => rng.below(2) == 0))
     2..=7 => :repair(Store.all[rng.below(Store.all.size)])
     8..=11 => :move(Store.all[rng.below(Store.all.size)])
     12..=16 => :advance
     17 => :cancel
+    18..=19 => :move_astray(BadStore.all[rng.below(BadStore.all.size)])
     else => :clear
   }
 }
