@@ -23,6 +23,7 @@
 - A tenant has one move at a time, and its source is only cleared on request, which has to come before the next move.
 - A commit that's larger than the batch is sent whole, in one step.
 - `resume` and `wait` just print the status if there's nothing left to send.
+- If a move's store can't be made at all, the move fails and leaves nothing to cancel.
 - If the destination fails before the switch, the move stops and transactions go on. Its copy is reported as unusable, and `cancel` or `clear` removes it. The next run can resume it instead, if it can be read, its records agree with the source's, and the source still has the commits that it lacks.
 - A store that can't be read doesn't stop transactions on tenants that other stores own. Since it may hold a copy, no tenant can be created, and a tenant with no move under way reports it as an unusable copy. If there are several, they're reported and cleared one at a time, and the tenant can't move until all have been.
 - If a write fails in the owner's store, or as the two stores change roles, the run ends as if it were killed. The commit or the switch that was being saved may have been made.

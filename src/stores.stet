@@ -35,6 +35,12 @@ pub fn Place.folder(self) -> Path { "{@root.path}/{@store}/{@tenant}.handover" }
 
 pub fn Place.error(self, reason: Str) -> StoreError { StoreError { store: @store, reason } }
 
+// Returns true if `places` would find this store.
+pub fn Place.is_listed(self) -> Bool {
+  names = io.list_names(@root.path) catch e { fail @error("{e}") }
+  names.has(@store)
+}
+
 pub fn Place.exists(self) -> Bool {
   @refuse_link()
   io.exists(@folder()) catch e { fail @error("{e}") }
