@@ -518,3 +518,14 @@ test "a move isn't resumed if its copy has a commit that a restored source lacks
     expect saved_records() == "a = 2 (version 2), b = 1 (version 1), c = 1 (version 1)"
   })
 }
+
+test "a tenant isn't lost in a folder with capitals, on a disk that ignores them" with scenarios {
+  with_records(() => {
+    main_host().edit_disk(disk => { disk.ignores_case = true })
+    write_file("data/West/notes", "")
+    moved = run_script("move acme west\nwait acme\nclear acme")
+    expect saved_records() == "a = 1 (version 1), b = 1 (version 1), c = 1 (version 1)"
+    expect moved.exit_code == 1 and moved.stdout.starts_with("acme: store west failed, ")
+    expect run_script("create beta west").exit_code == 3
+  })
+}
