@@ -16,6 +16,7 @@ type Store = east | west | north | south
 table BadStore | store: Name {
   too_long     | "too-long".repeat(40)
   file         | "notes"
+  capitals     | "vault"
 }
 
 type Step =
@@ -36,6 +37,8 @@ fn open_acme() -> Tenant {
 fn create_acme() -> Tenant {
   for store in Store.all { io.make_folders("data/{store}") }
   Fs.files["data/notes"] = []
+  Fs.ignores_case = true
+  io.make_folders("data/Vault")
   var acme =
     Tenant(Replica.create(Place { root: root(), store: "east", tenant: "acme" }, :owner, 0))
   acme.begin("t")
@@ -91,6 +94,7 @@ fn check(steps: [Step]) {
       }
     }
 
+    expect stores.places(root(), "acme").any(place => place.store == acme.owner.store())
     expect count_copies() <= if acme.move is :idle { 1 } else { 2 }
   }
 
