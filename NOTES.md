@@ -16,7 +16,7 @@
 ## Other rules
 - Transactions have snapshot isolation, so only writes conflict. Deleting a record that isn't set counts as a write.
 - Names of tenants and stores have only a-z, 0-9, `_` and `-`. A key or a transaction's id is any word. A value can't be empty, and loses the spaces around it.
-- A store is made when it's first named. It may be a mount point, but not a symbolic link. If one store is mounted under two names, `cancel` and `clear` fail rather than remove the owner's copy.
+- A store is made when it's first named. It may be a mount point, but not a symbolic link, or a folder that has capitals on a disk that ignores them. If one store is mounted under two names, `cancel` and `clear` fail rather than remove the owner's copy.
 - One run uses a data folder at a time. A second exits with 3, saying that the folder is busy.
 - When a script ends, its running transactions are rolled back, and moves that aren't paused run to their switch.
 - A mistake stops the script, so that it can't commit part of what was meant. A refusal doesn't.

@@ -48,13 +48,13 @@ pub fn Place.exists(self) -> Bool {
 
 pub fn Place.create(self) {
   @refuse_link()
-  {
-    // The store is made separately, so that its name is synced even if a killed run made it.
-    io.make_folders("{@root.path}/{@store}")
-    io.make_folders(@folder())
-  } catch e {
-    fail @error("{e}")
-  }
+
+  // The store is made separately, so that its name is synced even if a killed run made it.
+  io.make_folders("{@root.path}/{@store}") catch e { fail @error("{e}") }
+
+  // A disk that ignores case may have used a folder with capitals, where no later run would look.
+  if not @is_listed() { fail @error("the disk spells its name another way") }
+  io.make_folders(@folder()) catch e { fail @error("{e}") }
 }
 
 // One store can be mounted under two names. The "other" copy is then the owner's own.
