@@ -137,6 +137,13 @@ pub fn Replica.forget_before(edit self, needed: Version) {
     }
   }
 
+  // Forgetting shifts every commit that's kept, so the commits that go have to pay for that.
+  claim @records.horizon == old @records.horizon
+    or @records.horizon - old @records.horizon >= @latest() - @records.horizon
+
+  // Without transactions, no more commits are kept needlessly than are needed.
+  claim if @running.is_empty() { needed - @records.horizon <= @latest() - needed }
+
   var horizon = needed
   for _, transaction in @running { horizon = min(horizon, transaction.snapshot) }
   @records.forget_before(horizon)
