@@ -2,7 +2,7 @@
 
 ## Open questions
 - **Who chooses between resuming and canceling after a kill?** Here the operator does: a move that hadn't switched comes back paused. The engine decides only where there's no choice. It completes a switch that had begun, and cancels a move that had saved nothing yet.
-- **Does "versioned" mean that users can read a record's history?** Taken as no. Each record shows the version that last wrote it, which a move preserves. Older versions are kept only while a transaction or a move needs them.
+- **Does "versioned" mean that users can read a record's history?** Taken as no. Each record shows the version that last wrote it, which a move preserves. Older versions are kept only for transactions and moves, and are forgotten some time after those stop needing them.
 - **Can a move be canceled after the switch?** Taken as no, since the destination may have commits that the source lacks. Clear the source and move back.
 
 ## Rules that must always hold

@@ -126,7 +126,8 @@ pub fn Replica.catch_up(edit self, source: Records, count: Size) {
 
 pub fn Replica.set_role(edit self, role: Role) { @journal.set_role(role) }
 
-// Forgets the snapshots before `needed`, except for those that transactions here are reading.
+// Forgets the snapshots before `needed`, except for those that transactions here are reading. It
+// waits until that's at least half of them.
 pub fn Replica.forget_before(edit self, needed: Version) {
   require @records.horizon <= needed <= @latest()
   claim @records.horizon <= needed and @latest() == (old self).latest()
@@ -146,5 +147,5 @@ pub fn Replica.forget_before(edit self, needed: Version) {
 
   var horizon = needed
   for _, transaction in @running { horizon = min(horizon, transaction.snapshot) }
-  @records.forget_before(horizon)
+  if horizon - @records.horizon >= @latest() - horizon { @records.forget_before(horizon) }
 }
