@@ -261,6 +261,9 @@ pub fn Tenant.check_sending(self) {
 // Sends one batch, and switches if the lag was small enough.
 pub fn Tenant.advance_move(edit self) {
   claim if succeeds and (old self).is_accepting() { @is_accepting() }
+  claim if succeeds and old @move is :sending(copied) {
+    (@move is :draining(_)) == transfer.is_near_enough((old self).owner.records, copied)
+  }
 
   :sending(destination) = edit @move else panic("only a move that's sending advances")
   place = destination.place()

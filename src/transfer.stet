@@ -33,12 +33,20 @@ pub fn can_continue(source: Records, destination: Replica) -> Bool {
   source.is_matched_by(copied, snapshot, through: last)
 }
 
+// The destination has the whole snapshot, and lacks no more writes than its plan allows.
+pub spec fn is_near_enough(source: Records, destination: Replica) -> Bool {
+  destination.role() is :catching_up(plan)
+    and source.horizon <= destination.latest() <= source.latest()
+    and source.commits_after(destination.latest()).sum(writes => writes.size) <= plan.pace.max_lag
+}
+
 // Returns true if the destination now has every commit. The caller then has to switch before the
 // source makes another.
 pub fn advance(source: Records, edit destination: Replica) -> Bool {
   proved require destination.has_whole_log()
   claim destination.has_whole_log()
   claim if is_faithful(source, old destination) { is_faithful(source, destination) }
+  claim if succeeds { result == is_near_enough(source, old destination) }
   claim if succeeds and result {
     destination.role() is :catching_up(_) and destination.latest() == source.latest()
   }
