@@ -16,12 +16,9 @@ busy_script() {
   }'
 }
 
-printf 'create acme east\nbegin t acme\nput t a 1\nput t b 1\ncommit t\n' | "$PROGRAM" data > out
-version=1
-for delay in $(seq 11 50); do
-  : > out  # On a slow machine, the kill may come before the next line has opened it.
-  busy_script "$version" | "$PROGRAM" data > out &
-  sleep "0.0$delay"
+# Kills the last program that was started, and checks that it reported all but its last commit.
+kill_and_check() {
+  sleep "0.0$1"
   kill -9 $!
   wait
 
@@ -32,4 +29,20 @@ for delay in $(seq 11 50); do
   [ "$version" -eq "$reported" ] || [ "$version" -eq $((reported + 1)) ]
   grep -qxF "r: a = $version (version $version)" found
   grep -qxF "r: b = $version (version $version)" found
+}
+
+printf 'create acme east\nbegin t acme\nput t a 1\nput t b 1\ncommit t\n' | "$PROGRAM" data > out
+version=1
+for delay in $(seq 11 50); do
+  : > out  # On a slow machine, the kill may come before the next line has opened it.
+  busy_script "$version" | "$PROGRAM" data > out &
+  kill_and_check "$delay"
+done
+
+# A script in a file that only commits never waits, so nothing else would write out its reports.
+for delay in $(seq 41 50); do
+  busy_script "$version" | grep -E '^(begin|put|commit) ' | head -n 200000 > script
+  : > out
+  "$PROGRAM" data script > out &
+  kill_and_check "$delay"
 done
