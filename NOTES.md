@@ -4,6 +4,12 @@
 - **Who chooses between resuming and canceling after a kill?** Here the operator does: a move that hadn't switched comes back paused. The engine decides only where there's no choice. It completes a switch that had begun, and cancels a move that had saved nothing yet.
 - **Does "versioned" mean that users can read a record's history?** Taken as no. Each record shows the version that last wrote it, which a move preserves. Older versions are kept only for transactions and moves, and are forgotten some time after those stop needing them.
 - **Can a move be canceled after the switch?** Taken as no, since the destination may have commits that the source lacks. Clear the source and move back.
+- **Should an unmounted store be noticed?** Here it looks like an empty one. So while it's away, `create` can make a second owner of one of its tenants, and `move` can make a third copy. Once it's back, that tenant isn't opened until a copy is removed by hand. The alternative is a marker file in each store, which a new mount point would have to be given.
+- **Should there be a way to give up on a dead store?** Here one that stays unreadable, or a stray symbolic link with a store's name, stops every `create` and every new move until it's taken out of the data folder by hand. The alternative is a statement that forgets it, at the risk of a third copy.
+- **May a disk failure at the switch end running transactions?** Here it ends the run, so those of other tenants end too, which bends rule 2. The alternative is to stop only that tenant's commits.
+- **Should `wait` and `resume` fail if the move can't go on?** Here they print the status and exit with 0, even if an earlier run's copy is unusable. So `wait` and then `clear` can succeed with the tenant still at its source. The alternative is to refuse them.
+- **Should a tenant open if its owner has lost commits?** Here a log that was cut short or restored from a backup opens with what it has, even if another copy is ahead of it, and `clear` will remove that copy. The alternative is to refuse the tenant when another copy shows the loss.
+- **How many tenants does one run serve?** Taken as a few. Once 32 are open, opening another closes all the idle ones, and each replays its log when it's next used. Taking turns among 33 tenants of 20,000 records was 50 times slower than among 32. The alternative is a setting, or a limit on memory.
 
 ## Rules that must always hold
 1. Two overlapping transactions that write the same record never both commit, even from different stores.
