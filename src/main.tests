@@ -529,3 +529,44 @@ test "a tenant isn't lost in a folder with capitals, on a disk that ignores them
     expect run_script("create beta west").exit_code == 3
   })
 }
+
+// Takes the store's files elsewhere, and leaves an empty folder.
+fn unmount(store: Str) {
+  main_host().run_function(() => {
+    io.rename("data/{store}", "./{store}-disk")
+    io.make_folders("data/{store}")
+  })
+}
+
+// This fails if anything was written to the empty folder.
+fn mount(store: Str) {
+  main_host().run_function(() => {
+    io.remove("data/{store}")
+    io.rename("./{store}-disk", "data/{store}")
+  })
+}
+
+test "a tenant isn't lost by a move to a store that's unmounted" with scenarios {
+  with_records(() => {
+    expect run_script("create beta west").exit_code == 0
+    unmount("west")
+    moved = run_script("move acme west\nwait acme\n{each("clear", "cancel")} acme")
+    expect moved.exit_code == 1 and moved.stdout.contains("acme: store west failed, it's away")
+    expect moved.stderr.contains("west: it's away")
+
+    mount("west")
+    expect saved_records() == "a = 1 (version 1), b = 1 (version 1), c = 1 (version 1)"
+    expect run_script("move acme west\nwait acme\nclear acme").exit_code == 0
+  })
+}
+
+test "a tenant isn't created again while its store is unmounted" with scenarios {
+  with_records(() => {
+    unmount("east")
+    created = run_script("create acme west")
+    expect not created.stdout.contains("created") and created.stderr.contains("east: it's away")
+
+    mount("east")
+    expect_transcript("status acme\n> acme: in east")
+  })
+}
