@@ -1,0 +1,157 @@
+// Runs scripts while disks are unmounted and mounted again, between runs and during them. Once
+// they're all back, every tenant has every commit that was reported, and can move.
+import io
+import random
+import system { FakeDisk, FakeStdout, Stdout }
+import ./script { Mistake }
+import ./session { Session }
+import ./stores { Root }
+
+with Fs, Disk, FileInfo, FileControl = FakeDisk.new(), Stdout, Console = FakeStdout.new()
+
+type Customer = acme | beta
+type Store = east | west | north
+type Order = step | wait | cancel | clear
+
+type Step =
+  | unmount(Store)
+  | mount(Store)
+  | restart
+  | power_cut(seed: u8)
+  | upgrade  // The last run was of a version that kept nothing but the copies.
+  | create(Customer, Store)
+  | commit(Customer)
+  | move(Customer, Store)
+  | order(Customer, Order)
+
+type World {
+  session: Session? = none,
+  used: Set<Store> = Set(),  // those that have had a copy
+  away: Set<Store> = Set(),
+  commits: Map<Customer, Int> = Map(),  // for each tenant that was created
+}
+
+// Returns what the script printed. A failure ends the run, and the next script starts another.
+fn World.run(edit self, lines: Str) -> Text {
+  Stdout.out = []
+  var running = @session.take() else Session(Root { path: "data" })
+  for line in lines.lines() {
+    running.run(script.parse(line) else panic("the line has a statement")) catch failure {
+      expect not @away.is_empty()
+      if failure is Mistake(_) { panic("a tenant that was created wasn't found") }
+      return Stdout.out.utf8_lossy()
+    }
+  }
+
+  @session = running
+  Stdout.out.utf8_lossy()
+}
+
+fn has_copy(store: Store) -> Bool {
+  Customer.all.any(customer => Fs.files.has("data/{store}/{customer}.handover/log.0"))
+}
+
+fn count_copies(customer: Customer) -> Int {
+  Fs.files.count((path, _) => path.ends_with("/{customer}.handover/log.0"))
+}
+
+fn World.take_step(edit self, step: Step) {
+  match step {
+    :unmount(store) => if @used.has(store) and not @away.has(store) {
+      io.rename("data/{store}", "disks/{store}")
+      io.make_folders("data/{store}")
+      @away.add(store)
+    }
+    :mount(store) => if @away.has(store) {
+      io.remove("data/{store}")
+      io.rename("disks/{store}", "data/{store}")
+      @away.swap_remove(store)
+    }
+    :restart => @session = none
+    :power_cut(seed) => {
+      @session = none
+      Disk.restart(seed)
+    }
+    :upgrade => if @away.is_empty() { @upgrade() }
+    :create(customer, store) => {
+      if @run("create {customer} {store}").contains("created") {
+        expect not @commits.has(customer)
+        @commits[customer] = 0
+      }
+    }
+    :commit(customer) => if @commits.get(customer) is some(count) {
+      printed = @run("begin t {customer}\nput t count {count + 1}\ncommit t")
+      if printed.contains("committed") { @commits[customer] += 1 }
+    }
+    :move(customer, store) => if @commits.has(customer) {
+      _ = @run("move {customer} {store} paused")
+    }
+    :order(customer, order) => if @commits.has(customer) { _ = @run("{order} {customer}") }
+  }
+}
+
+fn remove_hidden(folder: Path) {
+  for name in io.list_names(folder) {
+    if name.starts_with(".") { io.remove_tree("{folder}/{name}") }
+  }
+}
+
+fn World.upgrade(edit self) {
+  @session = none
+  remove_hidden("data")
+  for store in @used { remove_hidden("data/{store}") }
+  @used.retain(has_copy)
+  _ = @run("")
+}
+
+fn World.expect_intact(edit self, customer: Customer, count: Int) {
+  _ = @run("cancel {customer}\nclear {customer}\nmove {customer} spare\nwait {customer}")
+  printed = @run("clear {customer}\nbegin t {customer}\nget t count\nrollback t").lines()
+  expect printed[..2] == ["{customer}: in spare", "t: began in spare at version {count}"]
+  expect count == 0 or printed[2] == "t: count = {count} (version {count})"
+  expect count_copies(customer) == 1
+}
+
+fn check(steps: [Step]) {
+  io.make_folders("data")
+  io.make_folders("disks")
+  var world = World {}
+  for step in [:create(:acme, :east)] + steps {
+    world.take_step(step)
+    world.used.extend(Store.all.filter(has_copy))
+    for store in world.away { expect io.list_names("data/{store}").is_empty() }
+    for customer in Customer.all { expect count_copies(customer) <= 2 }
+  }
+
+  for store in Store.all { world.take_step(:mount(store)) }
+  world.take_step(:restart)
+  for customer, count in copy world.commits { world.expect_intact(customer, count) }
+}
+
+test "no disk that's unmounted for a while costs a tenant anything" (steps: List<Step>) {
+  check(steps)
+}
+
+// Evenly drawn steps seldom let a move finish.
+fn draw_step(edit rng: random.Rng) -> Step {
+  customer = Customer.all[rng.below(Customer.all.size)]
+  store = Store.all[rng.below(Store.all.size)]
+  match rng.below(30) {
+    0..=1 => :unmount(store)
+    2..=7 => :mount(store)
+    8..=9 => :restart
+    10 => :power_cut(u8(rng.below(10)))
+    11 => :upgrade
+    12..=13 => :create(customer, store)
+    14..=16 => :commit(customer)
+    17..=20 => :move(customer, store)
+    21..=23 => :order(customer, :wait)
+    24..=26 => :order(customer, :clear)
+    else => :order(customer, Order.all[rng.below(Order.all.size)])
+  }
+}
+
+test "no disk that's unmounted for a while costs a tenant anything, through many moves" {
+  var rng = random.new(each(0..20))
+  check(List.filled_by(200, _ => draw_step(edit rng)))
+}
