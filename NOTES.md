@@ -4,7 +4,6 @@
 - **Who chooses between resuming and canceling after a kill?** Here the operator does: a move that hadn't switched comes back paused. The engine decides only where there's no choice. It completes a switch that had begun, and cancels a move that had saved nothing yet.
 - **Does "versioned" mean that users can read a record's history?** Taken as no. Each record shows the version that last wrote it, which a move preserves. Older versions are kept only for transactions and moves, and are forgotten some time after those stop needing them.
 - **Can a move be canceled after the switch?** Taken as no, since the destination may have commits that the source lacks. Clear the source and move back.
-- **Should an unmounted store be noticed?** Here it looks like an empty one. So while it's away, `create` can make a second owner of one of its tenants, and `move` can make a third copy. Once it's back, that tenant isn't opened until a copy is removed by hand. The alternative is a marker file in each store, which a new mount point would have to be given.
 - **Should there be a way to give up on a dead store?** Here one that stays unreadable, or a stray symbolic link with a store's name, stops every `create` and every new move until it's taken out of the data folder by hand. The alternative is a statement that forgets it, at the risk of a third copy.
 - **May a disk failure at the switch end running transactions?** Here it ends the run, so those of other tenants end too, which bends rule 2. The alternative is to stop only that tenant's commits.
 - **Should `wait` and `resume` fail if the move can't go on?** Here they print the status and exit with 0, even if an earlier run's copy is unusable. So `wait` and then `clear` can succeed with the tenant still at its source. The alternative is to refuse them.
@@ -18,11 +17,16 @@
 4. After any kill, exactly one store accepts the customer's new transactions.
 5. A commit that was reported is never lost, by a move or by a kill, and no commit is ever half made.
 6. The source is never cleared, or reported as ready to clear, while a transaction still needs it.
+7. A store that's away, and comes back, never costs a tenant its records or gives it a second owner or a third copy.
+8. No kill or power cut alone makes a store look away.
 
 ## Other rules
 - Transactions have snapshot isolation, so only writes conflict. Deleting a record that isn't set counts as a write.
 - Names of tenants and stores have only a-z, 0-9, `_` and `-`. A key or a transaction's id is any word. A value can't be empty, and loses the spaces around it.
 - A store is made when it's first named. It may be a mount point, but not a symbolic link, or a folder that has capitals on a disk that ignores them. If one store is mounted under two names, `cancel` and `clear` fail rather than remove the owner's copy.
+- A store counts as used from the first `create` or `move` into it, even one that's canceled.
+- A store that goes away during a run is noticed when a tenant is next opened, or a copy there is made or removed.
+- If a run can't note that an existing store is in use, as in a data folder that can't be written, it says so on standard error and goes on. No copy is made in a store that can't be noted.
 - One run uses a data folder at a time. A second exits with 3, saying that the folder is busy.
 - When a script ends, its running transactions are rolled back, and moves that aren't paused run to their switch.
 - A mistake stops the script, so that it can't commit part of what was meant. A refusal doesn't.

@@ -87,6 +87,6 @@ test "a copy isn't created over another, until that's removed" {
   expect Journal.create(east(), :owner, 0) fails StoreError { .. }
 
   east().remove()
-  expect Fs.files.is_empty()
+  expect Fs.files.keys().sorted() == ["data/.stores.handover/east", "data/east/.store.handover"]
   _ = Journal.create(east(), :owner, 0)
 }

@@ -570,3 +570,134 @@ test "a tenant isn't created again while its store is unmounted" with scenarios 
     expect_transcript("status acme\n> acme: in east")
   })
 }
+
+fn expect_away(store: Str) {
+  ended = run_script("create probe north")
+  expect not ended.stdout.contains("created") and ended.stderr.contains("{store}: it's away")
+}
+
+fn remove_by_hand(path: Path) { main_host().run_function(() => io.remove_tree(path)) }
+
+// Leaves just the copies, as a version that didn't notice missing disks did.
+fn make_old_folder() {
+  remove_by_hand("data/.stores.handover")
+  for store in ["east", "west"] { remove_by_hand("data/{store}/.store.handover") }
+}
+
+test "a store is away even if its mount point has someone else's files" with scenarios {
+  with_records(() => {
+    unmount("east")
+    write_file("data/east/lost+found/note", "")
+    expect_away("east")
+  })
+}
+
+test "a store that goes away during a run is neither written nor cleared" with scenarios {
+  (before, after) = each(
+    ("create beta west\nstatus acme", "move acme west"),
+    ("move acme west paused", "cancel acme"),
+  )
+  with_records(() => {
+    process = start_command("data")
+    process.type_text("{before}\n")
+    wait(1s)
+    unmount("west")
+    process.type_text("{after}\n")
+    process.close_input()
+    expect process.wait_for_exit(10s) == 1
+    expect process.stderr() == "handover: store west: it's away\n"
+    mount("west")
+  })
+}
+
+test "a store whose tenants have all left is only away while it's unmounted" with scenarios {
+  with_records(() => {
+    if each(false, true) { make_old_folder() }
+    expect run_script("move acme west\nwait acme\nclear acme").exit_code == 0
+    expect_transcript("status acme\n> acme: in west")
+
+    unmount("east")
+    expect_away("east")
+    mount("east")
+    expect_transcript("create beta east\n> beta: created in east")
+  })
+}
+
+test "a folder that was never used is a new store" with scenarios {
+  transcript = """
+    create a east
+    > a: created in east
+    move a west
+    > a: in east, copying version 0 to west, 0 records so far
+    > a: in east, west is catching up, 0 writes behind
+    wait a
+    > a: in west, east can be cleared
+    clear a
+    > a: in west
+    """
+  scenarios.run(main, autostart: false, () => {
+    write_file("data/west/lost+found/note", "a new disk\n")
+    expect_transcript("")
+    expect_transcript(transcript)
+  })
+}
+
+test "a store's name is free again after one run without its folder" with scenarios {
+  with_records(() => {
+    expect run_script("create beta west").exit_code == 0
+    remove_by_hand("data/west")
+    expect_transcript("")
+    main_host().run_function(() => io.make_folders("data/west"))
+    expect_transcript("create beta west\n> beta: created in west")
+  })
+}
+
+test "an older folder's stores are protected from its next run, even an empty one" with scenarios {
+  with_records(() => {
+    make_old_folder()
+    expect_transcript("")
+    power_loss()
+    unmount("east")
+    expect_away("east")
+  })
+}
+
+test "an older folder opens even if its stores can't be noted" with scenarios {
+  with_records(() => {
+    make_old_folder()
+    main_host().edit_disk(disk => { disk.denied = ["data/.stores.handover"] })
+    ended = run_script("status acme")
+    expect ended.exit_code == 0 and ended.stdout == "acme: in east\n"
+    expect ended.stderr.contains("can't update the list of stores")
+  })
+}
+
+fn has_log(store: Str, name: Str) -> Bool {
+  read_file_bytes("data/{store}/{name}.handover/log.0") is not none
+}
+
+test "whatever fails, no store looks away, and one with a copy is protected" with scenarios {
+  set_time_limit(120s)
+  (setup, script) = each(
+    ("", "create beta west"),
+    ("create gone west", "create beta west"),
+    ("move acme west paused", "cancel acme"),
+    ("move acme west", "clear acme"),
+  )
+  with_records(() => {
+    expect run_script(setup).exit_code == 0
+    if has_log("west", "gone") { remove_by_hand("data/west") }
+    if each(false, true) { make_old_folder() }
+
+    _ = simulate(() => run_script(script))
+    expect_transcript("")
+    power_loss()
+    for store in ["east", "west"].filter(it => has_log(it, "acme") or has_log(it, "beta")) {
+      unmount(store)
+      expect_away(store)
+      mount(store)
+    }
+
+    expect_transcript("create other north\n> other: created in north")
+  })
+}

@@ -115,7 +115,7 @@ test "a removal that was interrupted is finished" {
   leave_copy("east", :owner)
   Fs.files["data/west/.trash.handover/log.0"] = []
   expect open_acme().move is :idle
-  expect Fs.files.all((path, _) => path.starts_with("data/east/"))
+  expect io.list_names("data/west") == [".store.handover"]
 }
 
 test "a folder that only shares the tenant's name is left alone" {

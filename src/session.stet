@@ -39,7 +39,10 @@ spec fn Session.has_views_of(self, earlier: Session) -> Bool {
   }
 }
 
-pub fn Session.new(take root: Root) -> Session { Session { root } }
+pub fn Session.new(take root: Root) -> Session {
+  stores.take_stock(root)
+  Session { root }
+}
 
 pub fn Session.run(edit self, statement: Statement) {
   claim if statement is :create(_, _) | :on_tenant(_, _) { @has_views_of(old self) }
@@ -188,7 +191,9 @@ fn Session.show_status(self, name: Name) {
 }
 
 fn Session.report_failed_move(edit self, name: Name, failure: MoveFailed) {
-  @report_trouble(name, "store {failure.cause.store} failed, {failure.cause.reason}")
+  cause = failure.cause
+  if cause.is_away() { Log.line("handover: store {cause.store}: it's away") }
+  @report_trouble(name, "store {cause.store} failed, {cause.reason}")
   @show_status(name)
 }
 

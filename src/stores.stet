@@ -1,7 +1,10 @@
 // The layout of the data folder. ROOT/STORE/TENANT.handover holds one store's copy of one tenant.
-// There's no catalog beside the stores, so nothing can disagree with what they say themselves.
+// There's no catalog of tenants, so nothing can disagree with what the stores say themselves.
+part presence
+
 import file_details
 import io
+import system
 import unix
 
 // The name of a store or a tenant. It has no capitals, since some disks ignore case.
@@ -42,19 +45,26 @@ pub fn Place.is_listed(self) -> Bool {
 }
 
 pub fn Place.exists(self) -> Bool {
-  @refuse_link()
+  @check_store()
   io.exists(@folder()) catch e { fail @error("{e}") }
 }
 
 pub fn Place.create(self) {
-  @refuse_link()
+  @check_store()
 
   // The store is made separately, so that its name is synced even if a killed run made it.
-  io.make_folders("{@root.path}/{@store}") catch e { fail @error("{e}") }
+  store = @home()
+  store.make() catch e { fail @error("{e}") }
 
   // A disk that ignores case may have used a folder with capitals, where no later run would look.
   if not @is_listed() { fail @error("the disk spells its name another way") }
-  io.make_folders(@folder()) catch e { fail @error("{e}") }
+  {
+    store.add_mark()
+    store.add_note()
+    io.make_folders(@folder())
+  } catch e {
+    fail @error("{e}")
+  }
 }
 
 // One store can be mounted under two names. The "other" copy is then the owner's own.
@@ -81,19 +91,25 @@ pub fn Place.remove(self) {
 // Finishes a removal that was interrupted.
 pub fn Place.empty_trash(self) {
   {
-    if io.exists(@trash()) { io.remove_tree(@trash()) }
+    if io.exists(@trash()) {
+      @home().add_mark()  // If it has no mark, the trash may be the last of our files there.
+      io.remove_tree(@trash())
+    }
   } catch e {
     fail @error("{e}")
   }
 }
 
-// A link could give one store two names. Clearing the "other" copy would then remove the only one.
-fn Place.refuse_link(self) {
-  found = file_details.metadata("{@root.path}/{@store}", follow: false) catch e {
-    fail @error("{e}")
-  }
-
+// A disk can go at any time, so this comes before each look, creation and removal.
+fn Place.check_store(self) {
+  // A link could give one store two names. Clearing the "other" copy would remove the only one.
+  found = @home().metadata() catch e { fail @error("{e}") }
   if found?.kind == :link { fail @error("a store can't be a symbolic link") }
+
+  is_away = @home().is_away() catch e { fail @error("{e}") }
+  if is_away { fail @error(away_reason) }
 }
+
+fn Place.home(self) -> Store { Store { root: @root, name: @store } }
 
 fn Place.trash(self) -> Path { "{@root.path}/{@store}/.trash.handover" }

@@ -25,5 +25,30 @@ test "what a failed removal left behind doesn't stop the next" {
   Fs.files["data/west/.trash.handover/log.0"] = []
   Fs.files["data/west/acme.handover/log.0"] = []
   west().remove()
-  expect Fs.files.is_empty()
+  expect Fs.files.keys() == ["data/west/.store.handover"]
+}
+
+test "a power cut doesn't make a store look away, as it's made again or loses its last copy" {
+  west().create()
+  is_removed = each(true, false)
+  io.remove_tree(if is_removed { "data/west" } else { "data/west/.store.handover" })
+  Disk.power_loss_after = each(0..12)
+  (if is_removed { west().create() } else { west().remove() }) catch _ {}
+  Disk.restart(each(0..10))
+  expect not west().home().is_away()
+}
+
+test "a store that can't be marked is still protected" {
+  Fs.files["data/west/acme.handover/log.0"] = []
+  io.make_folders("data/west/.store.handover")  // It can't be opened as a file.
+  take_stock(west().root)
+  io.remove_tree("data/west")
+  io.make_folders("data/west")
+  expect west().exists() fails StoreError { reason: away_reason, .. }
+}
+
+test "a store can have the longest name that the disk allows" {
+  place = Place { ..west(), store: "w".repeat(255) }
+  place.create()
+  expect place.exists()
 }

@@ -1,3 +1,4 @@
+import io
 import system { FakeDisk }
 import ./stores { Root }
 
@@ -35,7 +36,7 @@ test "an old transaction keeps its snapshot, and commits after the switch" {
   tenant.write("old", "b", "mine")
   expect tenant.commit("old") == :committed(4)
   tenant.clear()
-  expect Fs.files.all((path, _) => path.starts_with("data/west/"))
+  expect io.list_names("data/east") == [".store.handover"]
 }
 
 test "whichever side commits first wins" {

@@ -32,7 +32,7 @@ as_the_customer_sees_it() { sed '/^acme:/d; s/ in east//; s/ in west//' "$1"; }
 workload 'move acme west' | "$PROGRAM" moved > with-move
 grep -qxF "acme: in west, east can be cleared" with-move
 printf 'clear acme\nbegin t acme\nscan t\n' | "$PROGRAM" moved >> with-move
-[ -z "$(ls -A moved/east)" ]
+[ "$(ls -A moved/east)" = .store.handover ]
 
 workload '' | "$PROGRAM" unmoved > without-move
 printf 'begin t acme\nscan t\n' | "$PROGRAM" unmoved >> without-move
