@@ -701,3 +701,65 @@ test "whatever fails, no store looks away, and one with a copy is protected" wit
     expect_transcript("create other north\n> other: created in north")
   })
 }
+
+fn log_in(store: Str) -> List<u8> {
+  read_file_bytes("data/{store}/acme.handover/log.0") else panic("the store has a copy")
+}
+
+const second_commit = "begin t acme\nput t a 2\ncommit t"
+
+fn expect_behind(owner: Str, other: Str) {
+  logs = (log_in(owner), log_in(other))
+  expect run_script("{each("clear acme", "cancel acme", "begin t acme", "create acme north")}")
+    == CommandResult {
+      exit_code: 3,
+      stderr: "handover: acme has lost commits: its owner, {owner}, is at version 1, "
+        + "but the copy in {other} is at version 2\n",
+    }
+
+  expect (log_in(owner), log_in(other)) == logs
+
+  // This is how README.md says to accept the loss.
+  remove_by_hand("data/{other}/acme.handover")
+  expect_transcript("status acme\n> acme: in {owner}")
+  expect saved_records() == "a = 1 (version 1), b = 1 (version 1), c = 1 (version 1)"
+}
+
+test "a restored source isn't opened while its move's copy is ahead of it" with scenarios {
+  move = "move acme west batch=2 paused{"\nstep acme".repeat(each(0..=2))}"
+  with_records(() => {
+    backup = log_in("east")
+    expect run_script("{second_commit}\n{move}\nkill").exit_code == 137
+    write_file("data/east/acme.handover/log.0", backup)
+    expect_behind("east", "west")
+  })
+}
+
+test "a restored owner isn't opened while its retired source is ahead of it" with scenarios {
+  with_records(() => {
+    backup = log_in("east")
+    there_and_back = "move acme west\nwait acme\nclear acme\nmove acme east\nwait acme"
+    expect run_script("{second_commit}\n{there_and_back}").exit_code == 0
+    write_file("data/east/acme.handover/log.0", backup)
+    expect_behind("east", "west")
+  })
+}
+
+test "a copy that's ahead isn't cleared if its store comes back during the run" with scenarios {
+  with_records(() => {
+    backup = log_in("east")
+    expect run_script("{second_commit}\nmove acme west paused\nstep acme").exit_code == 0
+    write_file("data/east/acme.handover/log.0", backup)
+    ahead = log_in("west")
+    unmount("west")
+
+    process = start_command("data")
+    process.type_text("status acme\n")
+    wait(1s)
+    mount("west")
+    process.type_text("{each("clear", "cancel")} acme\n")
+    process.close_input()
+    expect process.wait_for_exit(10s) == 3 and log_in("west") == ahead
+    expect process.stderr().ends_with("is at version 1, but the copy in west is at version 2\n")
+  })
+}
