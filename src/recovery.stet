@@ -34,6 +34,9 @@ fn recover(name: Name, take copies: List<Replica>, unreadable: [Place]) -> Tenan
   proved require every opened in copies { is_fresh(opened) }
   claim if succeeds { result.is_accepting() and result.has_one_owner() }
   claim if (old copies).size >= 3 { fails Inconsistent }
+  claim if succeeds {
+    every found in old copies { found.latest() <= result.owner.latest() }
+  }
 
   // The next run carries on from wherever the last one ended, unless it can't complete a switch.
   claim every earlier: Tenant {
