@@ -7,7 +7,6 @@
 - **Should there be a way to give up on a dead store?** Here one that stays unreadable, or a stray symbolic link with a store's name, stops every `create` and every new move until it's taken out of the data folder by hand. The alternative is a statement that forgets it, at the risk of a third copy.
 - **May a disk failure at the switch end running transactions?** Here it ends the run, so those of other tenants end too, which bends rule 2. The alternative is to stop only that tenant's commits.
 - **Should `wait` and `resume` fail if the move can't go on?** Here they print the status and exit with 0, even if an earlier run's copy is unusable. So `wait` and then `clear` can succeed with the tenant still at its source. The alternative is to refuse them.
-- **Should a tenant open if its owner has lost commits?** Here a log that was cut short or restored from a backup opens with what it has, even if another copy is ahead of it, and `clear` will remove that copy. The alternative is to refuse the tenant when another copy shows the loss.
 - **How many tenants does one run serve?** Taken as a few. Once 32 are open, opening another closes all the idle ones, and each replays its log when it's next used. Taking turns among 33 tenants of 20,000 records was 50 times slower than among 32. The alternative is a setting, or a limit on memory.
 
 ## Rules that must always hold
@@ -18,7 +17,8 @@
 5. A commit that was reported is never lost, by a move or by a kill, and no commit is ever half made.
 6. The source is never cleared, or reported as ready to clear, while a transaction still needs it.
 7. A store that's away, and comes back, never costs a tenant its records or gives it a second owner or a third copy.
-8. No kill or power cut alone makes a store look away.
+8. A readable copy with a later version than its owner's is never removed.
+9. No kill or power cut alone makes a store look away, or an owner look behind.
 
 ## Other rules
 - Transactions have snapshot isolation, so only writes conflict. Deleting a record that isn't set counts as a write.
@@ -37,4 +37,5 @@
 - If the destination fails before the switch, the move stops and transactions go on. Its copy is reported as unusable, and `cancel` or `clear` removes it. The next run can resume it instead, if it can be read, its records agree with the source's, and the source still has the commits that it lacks.
 - A store that can't be read doesn't stop transactions on tenants that other stores own. Since it may hold a copy, no tenant can be created, and a tenant with no move under way reports it as an unusable copy. If there are several, they're reported and cleared one at a time, and the tenant can't move until all have been.
 - If a write fails in the owner's store, or as the two stores change roles, the run ends as if it were killed. The commit or the switch that was being saved may have been made.
+- If a store comes back during a run with a copy that's ahead of the owner, `clear` or `cancel` ends the run with 3, and leaves the copy.
 - A tenant whose stores show no owner, two owners or three copies, as after a lost disk or a restore by hand, isn't opened.

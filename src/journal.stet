@@ -6,7 +6,7 @@ import server/wal
 import ./contents { Contents }
 import ./history { Version }
 import ./records { Page, Records, Writes, is_after }
-import ./roles { Role }
+import ./roles { Role, Standing }
 import ./stores { Place }
 
 const log_name = "log"
@@ -54,6 +54,38 @@ fn Replay.apply(edit self, take entry: Entry) {
     }
     :role(role) => @role = role
   }
+}
+
+// Like a Replay, but it only counts the commits.
+type Outline { role: Role, latest: Version, seen: ProofOnly<Contents> }
+  claim @seen.role == @role and @seen.latest() == @latest
+
+fn Outline.apply(edit self, entry: Entry) {
+  claim identical(@seen, with_entry(old @seen, entry))
+
+  @seen = proof_only(with_entry(@seen, entry))
+  match entry {
+    :start(role, snapshot) => (@role, @latest) = (role, snapshot)
+    :page(_) => {}
+    :commits(commits) => @latest += commits.size
+    :role(role) => @role = role
+  }
+}
+
+// Returns what a copy says about itself, or none if it can't be read. Unlike opening, this never
+// repairs the log, and works on a disk that can't be written.
+pub fn peek(place: Place) -> Standing? {
+  claim never uses files except [files.read]
+
+  var outline = Outline { role: :blank, latest: 0, seen: no_entries() }
+  wal.read(place.folder(), log_name, encoded => {
+    outline.apply(bytes.try_decode<Entry>(encoded) else return false)
+    true
+  }) catch _ {
+    return none
+  }
+
+  Standing { store: place.store, role: outline.role, latest: outline.latest }
 }
 
 pub unique type Journal {

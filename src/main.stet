@@ -5,6 +5,7 @@ import system { Stdout }
 import server/wal
 import ./journal
 import ./recovery { Inconsistent }
+import ./roles { LostCommits }
 import ./script { Mistake }
 import ./session { Session }
 import ./stores { Root, StoreError }
@@ -51,6 +52,11 @@ fn report(ending: Ending, message: Str) -> u8 {
   io.report(ending.code, "handover: {system.unquoted_line(message)}")
 }
 
+fn describe_loss(loss: LostCommits) -> Text {
+  "{loss.tenant} has lost commits: its owner, {loss.owner.store}, is at version {loss.owner.latest}, "
+    + "but the copy in {loss.ahead.store} is at version {loss.ahead.latest}"
+}
+
 // Tests pass a small `compaction_bytes`, so that a short script compacts its logs.
 fn command(compaction_bytes: Int) -> u8 {
   options = cli.read<Options>("handover") catch e { return cli.report(e) }
@@ -60,6 +66,7 @@ fn command(compaction_bytes: Int) -> u8 {
       Mistake(e) => report(:mistake, "line {line_number}: {e.message}")
       StoreError(e) => report(:storage_failure, "store {e.store}: {e.reason}")
       Inconsistent(e) => report(:storage_failure, "{e.tenant} can't be opened: {e.reason}")
+      LostCommits(e) => report(:storage_failure, describe_loss(e))
       io.Error(e) => report(:storage_failure, "{e}")
     }
   }

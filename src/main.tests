@@ -512,7 +512,9 @@ test "a move isn't resumed if its copy has a commit that a restored source lacks
     backup = read_file_bytes(log) else panic("east has a log")
     expect run_script("begin t acme\nput t a undone\ncommit t\n{move}").exit_code == 0
     write_file(log, backup)
+    unmount("west")  // Otherwise its copy would show the loss.
     expect run_script("begin t acme\nput t a 2\ncommit t").exit_code == 0
+    mount("west")
 
     expect_transcript(transcript)
     expect saved_records() == "a = 2 (version 2), b = 1 (version 1), c = 1 (version 1)"

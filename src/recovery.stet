@@ -2,6 +2,7 @@
 part recovery_terms
 
 import system
+import ./journal
 import ./replica { Replica }
 import ./roles
 import ./stores { Name, Place, Root }
@@ -13,8 +14,11 @@ pub data Inconsistent { tenant: Name, reason: Text }
 
 // Returns none if no store has this tenant.
 pub fn open_tenant(root: Root, name: Name) -> Tenant? {
+  places = stores.places(root, name)
+  check_before_opening(name, places)
+
   var copies = List<Replica>(), unreadable = List<Place>()
-  for place in stores.places(root, name) {
+  for place in places {
     invariant every opened in copies { is_fresh(opened) }
 
     found = open_copy(place) catch e {
@@ -28,6 +32,18 @@ pub fn open_tenant(root: Root, name: Name) -> Tenant? {
 
   if copies.is_empty() and unreadable.is_empty() { return none }
   recover(name, copies, unreadable)
+}
+
+// Opening a log may change its files, so a loss is first looked for just by reading. That also
+// finds a later copy on a disk that's full or can't be written.
+fn check_before_opening(name: Name, places: [Place]) {
+  present = places.filter(place => place.exists() catch _ { false })
+  if present.size < 2 { return }
+
+  standings = present.filter_map(place => journal.peek(place))
+  if roles.find_owner(standings) is some(owner) {
+    roles.check_not_behind(name, standings[owner], standings)
+  }
 }
 
 fn recover(name: Name, take copies: List<Replica>, unreadable: [Place]) -> Tenant {
@@ -53,8 +69,10 @@ fn recover(name: Name, take copies: List<Replica>, unreadable: [Place]) -> Tenan
     fail Inconsistent { tenant: name, reason: "more than two stores have it" }
   }
 
-  position = roles.find_owner(copies.map(found => found.standing()))
+  standings = copies.map(found => found.standing())
+  position = roles.find_owner(standings)
     else fail Inconsistent { tenant: name, reason: "there isn't exactly one store that owns it" }
+  roles.check_not_behind(name, standings[position], standings)
 
   prove every earlier: Tenant {
     if were_left_by(earlier, copies) { can_carry_on(earlier, copies, position) }
@@ -64,6 +82,7 @@ fn recover(name: Name, take copies: List<Replica>, unreadable: [Place]) -> Tenan
 
   var owner = copies.remove(position)
   if owner.role() is not :owner { owner.set_role(:owner) }
+  prove owner.role() is :owner
 
   // An owner gives up its role before another store gets it. So a store that can't be read isn't a
   // second owner, and needn't stop the tenant's transactions.
@@ -93,11 +112,13 @@ fn open_copy(place: Place) -> Replica? {
 }
 
 fn interrupted_move(owner: Replica, take other: Replica) -> Move {
-  if other.role() is :retired(_) and other.latest() <= owner.latest() { return :draining(other) }
+  proved require other.latest() <= owner.latest()
+
+  if other.role() is :retired(_) { return :draining(other) }
 
   // If the destination was away for a while, the source may have forgotten commits that it lacks.
   can_resume = other.role().source() == owner.store()
-    and owner.records.horizon <= other.latest() <= owner.latest()
+    and owner.records.horizon <= other.latest()
     and transfer.can_continue(owner.records, other)
   if can_resume { :sending(other) } else { :stranded(other.place()) }
 }

@@ -2,7 +2,7 @@ import file_details
 import io
 import system { FakeDisk }
 import ./pacing { Pace }
-import ./roles { Plan, Role }
+import ./roles { LostCommits, Plan, Role }
 import ./stores { StoreError }
 
 with Fs, Disk, FileInfo, FileControl = FakeDisk.new()
@@ -57,9 +57,11 @@ test "a retired copy is still the move's source, unless it's ahead of the owner"
   latest = each(0, 4, 5, 6)
   leave_copy("east", :retired("west"), latest)
   leave_copy("west", :owner)
-  acme = open_acme()
-  move = acme.move
-  expect if latest == 6 { move is :stranded(_) } else { move is :draining(_) }
+  if latest == 6 {
+    expect open_acme() fails LostCommits { .. }
+  } else {
+    expect open_acme().move is :draining(_)
+  }
 }
 
 test "a copy that was being filled from another store isn't resumed" {
@@ -72,9 +74,35 @@ test "a move resumes only if the source has every commit that the destination la
   latest = each(4, 5, 6)
   leave_copy("east", :owner)
   leave_copy("west", :catching_up(from_east), latest)
+  if latest == 6 {
+    expect open_acme() fails LostCommits { .. }
+    return
+  }
+
   acme = open_acme()
   move = acme.move
   expect if latest == 5 { move is :sending(_) } else { move is :stranded(_) }
+}
+
+test "a later copy that can be read is noticed, even if it can't be opened" {
+  leave_copy("east", :owner)
+  leave_copy("west", :catching_up(from_east), latest: 6)
+  for file in ["log.0", "log.1"] { file_details.chmod("data/west/acme.handover/{file}", 0o400) }
+  expect Replica.open(place("west")) fails StoreError { .. }
+  expect open_acme() fails LostCommits { .. }
+}
+
+test "one failed read doesn't hide a later copy" {
+  leave_copy("east", :owner)
+  leave_copy("west", :catching_up(from_east), latest: 6)
+  Fs.failing_calls = [each(0..80)]
+  {
+    var acme = open_acme()
+    acme.clear()
+  } catch _ {}
+
+  Fs.failing_calls = []
+  expect open_acme() fails LostCommits { .. }
 }
 
 test "a move that had saved nothing is canceled" {

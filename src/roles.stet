@@ -51,6 +51,17 @@ fn is_half_switched(source: Standing, destination: Standing) -> Bool {
     and destination.latest == source.latest
 }
 
+// Another copy has commits that the owner lacks, as when the owner's store was restored.
+pub data LostCommits { tenant: Name, owner: Standing, ahead: Standing }
+
+pub fn check_not_behind(tenant: Name, owner: Standing, copies: [Standing]) {
+  claim succeeds == every other in copies { other.latest <= owner.latest }
+
+  if copies.first_where(other => other.latest > owner.latest) is some(ahead) {
+    fail LostCommits { tenant, owner, ahead }
+  }
+}
+
 // These are all the states in which a kill can leave a move's two stores.
 pub spec fn is_stage_of_move(owner: Standing, other: Standing) -> Bool {
   is_half_switched(other, owner)

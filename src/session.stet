@@ -3,6 +3,7 @@ import tasks
 import ./progress
 import ./recovery
 import ./replica { Replica, Seen }
+import ./roles { LostCommits }
 import ./script { Control, Mistake, Operation, Statement }
 import ./stores { Name, Place, Root, StoreError }
 import ./tenant { MoveFailed, Outcome, Refusal, Tenant }
@@ -127,6 +128,7 @@ fn Session.control(edit self, name: Name, control: Control) {
       Refusal(refusal) => @report_trouble(name, "refused, {refusal.reason}")
       MoveFailed(e) => @report_failed_move(name, e)
       StoreError(e) => fail e
+      LostCommits(e) => fail e
     }
   }
 }

@@ -327,11 +327,18 @@ fn Tenant.remove_copy(edit self, place: Place) {
     }
   }
 
+  is_unchecked = @move is :stranded(_)
   @move = :stranded(place)
   {
     place.check_apart_from(@owner.place())
+
+    // Its store may have come back since the tenant was opened.
+    if is_unchecked and place.exists() and journal.peek(place) is some(found) {
+      roles.check_not_behind(place.tenant, @owner.standing(), [found])
+    }
+
     place.remove()
-  } catch cause {
+  } catch StoreError(cause) {
     fail MoveFailed { cause }
   }
 
