@@ -765,3 +765,43 @@ test "a copy that's ahead isn't cleared if its store comes back during the run" 
     expect process.stderr().ends_with("is at version 1, but the copy in west is at version 2\n")
   })
 }
+
+fn spoil_copy(store: Str, name: Str) {
+  for file in ["log.0", "log.1"] {
+    write_file(
+      "data/{store}/{name}.handover/{file}",
+      "this is not a log, but it is long enough to be taken for the header of one, and more\n",
+    )
+  }
+}
+
+test "wait and resume are refused while the copy is unusable, and only then" with scenarios {
+  with_records(() => {
+    expect run_script("move acme west paused\nkill").exit_code == 137
+    spoil_copy("west", "acme")
+    ended = run_script("begin t acme\nput t a 2\nresume acme\nwait acme\nstatus acme\ncommit t")
+    expect ended.exit_code == 1
+      and ended.stdout.lines() == [
+        "t: began in east at version 1",
+        "acme: refused, the copy in west is unusable",
+        "acme: refused, the copy in west is unusable",
+        "acme: in east, the copy in west is unusable and can be cleared",
+        "t: committed as version 2",
+      ]
+
+    moved = run_script("cancel acme\nwait acme\nmove acme west\nwait acme\nresume acme\nclear acme")
+    expect moved.exit_code == 0
+      and moved.stdout.lines() == [
+        "acme: in east",
+        "acme: in east",
+        "acme: in east, copying version 2 to west, 0 records so far",
+        "acme: in east, west is catching up, 0 writes behind",
+        "acme: in west, east can be cleared",
+        "acme: in west, east can be cleared",
+        "acme: in west",
+      ]
+
+    expect run_script("create beta east\nmove acme east\nwait acme\nclear acme").exit_code == 0
+    expect saved_records() == "a = 2 (version 2), b = 1 (version 1), c = 1 (version 1)"
+  })
+}
