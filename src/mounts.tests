@@ -11,7 +11,7 @@ with Fs, Disk, FileInfo, FileControl = FakeDisk.new(), Stdout, Console = FakeStd
 
 type Customer = acme | beta
 type Store = east | west | north
-type Order = step | wait | cancel | clear
+type Order = step | wait | resume | cancel | clear
 
 type Step =
   | unmount(Store)
@@ -86,7 +86,25 @@ fn World.take_step(edit self, step: Step) {
     :move(customer, store) => if @commits.has(customer) {
       _ = @run("move {customer} {store} paused")
     }
-    :order(customer, order) => if @commits.has(customer) { _ = @run("{order} {customer}") }
+    :order(customer, order) => if @commits.has(customer) { @obey(customer, order) }
+  }
+}
+
+// Leaves out what other tenants' moves print.
+fn World.ask(edit self, customer: Customer, statement: Str) -> List<Text> {
+  @run(statement).lines().filter_map(line => Text(try line.strip_prefix("{customer}: ")))
+}
+
+// `wait` and `resume` are refused exactly when the status shows that the move can't go on.
+fn World.obey(edit self, customer: Customer, order: Order) {
+  statuses = @ask(customer, "status {customer}")
+  printed = @ask(customer, "{order} {customer}")
+  if order is not :wait | :resume { return }
+
+  status = statuses.last() else return
+  match Store.all.first_where(store => status.contains("the copy in {store} is unusable")) {
+    some(store) => expect printed == ["refused, the copy in {store} is unusable"]
+    none => expect not printed.any(line => line.starts_with("refused"))
   }
 }
 

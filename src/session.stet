@@ -122,6 +122,11 @@ fn Session.operate(edit self, id: Text, operation: Operation) {
 }
 
 fn Session.control(edit self, name: Name, control: Control) {
+  // A `wait` that reports no trouble leaves no move short of its switch, and no unusable copy.
+  claim if succeeds and control is :wait and not @has_trouble {
+    @tenants.get(name) is some(customer) and customer.move is :idle | :draining(_)
+  }
+
   @open(name)
   @try_control(name, control) catch failure {
     match failure {
