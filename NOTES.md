@@ -6,7 +6,6 @@
 - **Can a move be canceled after the switch?** Taken as no, since the destination may have commits that the source lacks. Clear the source and move back.
 - **Should there be a way to give up on a dead store?** Here one that stays unreadable, or a stray symbolic link with a store's name, stops every `create` and every new move until it's taken out of the data folder by hand. The alternative is a statement that forgets it, at the risk of a third copy.
 - **May a disk failure at the switch end running transactions?** Here it ends the run, so those of other tenants end too, which bends rule 2. The alternative is to stop only that tenant's commits.
-- **Should `wait` and `resume` fail if the move can't go on?** Here they print the status and exit with 0, even if an earlier run's copy is unusable. So `wait` and then `clear` can succeed with the tenant still at its source. The alternative is to refuse them.
 - **How many tenants does one run serve?** Taken as a few. Once 32 are open, opening another closes all the idle ones, and each replays its log when it's next used. Taking turns among 33 tenants of 20,000 records was 50 times slower than among 32. The alternative is a setting, or a limit on memory.
 
 ## Rules that must always hold
@@ -32,7 +31,7 @@
 - A mistake stops the script, so that it can't commit part of what was meant. A refusal doesn't.
 - A tenant has one move at a time, and its source is only cleared on request, which has to come before the next move.
 - A commit that's larger than the batch is sent whole, in one step.
-- `resume` and `wait` just print the status if there's nothing left to send.
+- `resume` and `wait` just print the status if no move is under way, or it has switched.
 - If a move's store can't be made at all, the move fails and leaves nothing to cancel.
 - If the destination fails before the switch, the move stops and transactions go on. Its copy is reported as unusable, and `cancel` or `clear` removes it. The next run can resume it instead, if it can be read, its records agree with the source's, and the source still has the commits that it lacks.
 - A store that can't be read doesn't stop transactions on tenants that other stores own. Since it may hold a copy, no tenant can be created, and a tenant with no move under way reports it as an unusable copy. If there are several, they're reported and cleared one at a time, and the tenant can't move until all have been.

@@ -484,6 +484,8 @@ test "a move resumes after its source was compacted" with scenarios {
 test "a move isn't resumed if a compaction dropped commits that it lacks" with scenarios {
   transcript = """
     resume acme
+    > acme: refused, the copy in west is unusable
+    status acme
     > acme: in east, the copy in west is unusable and can be cleared
     cancel acme
     > acme: in east
@@ -494,7 +496,7 @@ test "a move isn't resumed if a compaction dropped commits that it lacks" with s
     compact_source()
     main_host().edit_disk(disk => { disk.denied = [] })
 
-    expect_transcript(transcript)
+    expect_transcript(transcript, exit_code: 1)
     expect saved_records() == "b = 1 (version 1), c = 2 (version 2), d = 3 (version 3)"
   })
 }
@@ -504,6 +506,8 @@ test "a move isn't resumed if its copy has a commit that a restored source lacks
   move = "move acme west batch=2 paused{"\nstep acme".repeat(each(1, 2))}"
   transcript = """
     wait acme
+    > acme: refused, the copy in west is unusable
+    status acme
     > acme: in east, the copy in west is unusable and can be cleared
     cancel acme
     > acme: in east
@@ -516,7 +520,7 @@ test "a move isn't resumed if its copy has a commit that a restored source lacks
     expect run_script("begin t acme\nput t a 2\ncommit t").exit_code == 0
     mount("west")
 
-    expect_transcript(transcript)
+    expect_transcript(transcript, exit_code: 1)
     expect saved_records() == "a = 2 (version 2), b = 1 (version 1), c = 1 (version 1)"
   })
 }

@@ -40,6 +40,10 @@ spec fn Session.has_views_of(self, earlier: Session) -> Bool {
   }
 }
 
+spec fn Session.is_settled(self, name: Name) -> Bool {
+  @tenants.get(name) is some(customer) and customer.move is :idle | :draining(_)
+}
+
 pub fn Session.new(take root: Root) -> Session {
   stores.take_stock(root)
   Session { root }
@@ -123,9 +127,7 @@ fn Session.operate(edit self, id: Text, operation: Operation) {
 
 fn Session.control(edit self, name: Name, control: Control) {
   // A `wait` that reports no trouble leaves no move short of its switch, and no unusable copy.
-  claim if succeeds and control is :wait and not @has_trouble {
-    @tenants.get(name) is some(customer) and customer.move is :idle | :draining(_)
-  }
+  claim if succeeds and control is :wait { @has_trouble or @is_settled(name) }
 
   @open(name)
   @try_control(name, control) catch failure {
@@ -139,7 +141,13 @@ fn Session.control(edit self, name: Name, control: Control) {
 }
 
 fn Session.try_control(edit self, name: Name, control: Control) {
+  claim if succeeds and control is :wait { @has_trouble or @is_settled(name) }
+
   if control is :step | :pause { @tenants[name].check_sending() }
+  if control is :wait | :resume and @tenants[name].move is :stranded(place) {
+    return @report_trouble(name, "refused, the copy in {place.store} is unusable")
+  }
+
   match control {
     :move(request) => {
       @tenants[name].start_move(request.to, request.pace)
@@ -169,10 +177,18 @@ fn Session.resume(edit self, name: Name) {
 }
 
 fn Session.wait_for_switch(edit self, name: Name) {
-  while @moving.has(name) { @advance(name) }
+  claim if succeeds and (old @moving).has(name) { @has_trouble or @is_settled(name) }
+
+  while @moving.has(name) {
+    invariant if (old @moving).has(name) { @moving.has(name) or @has_trouble or @is_settled(name) }
+
+    @advance(name)
+  }
 }
 
 fn Session.step(edit self, name: Name) {
+  claim if succeeds and (old @moving).has(name) { @moving.has(name) or @is_settled(name) }
+
   @tenants[name].advance_move() catch failure {
     @moving.swap_remove(name)
     fail failure
@@ -187,6 +203,10 @@ fn Session.advance_all(edit self) {
 
 // Takes a step in the background, which is only reported if it starts a new phase.
 fn Session.advance(edit self, name: Name) {
+  claim if succeeds and (old @moving).has(name) {
+    @moving.has(name) or @has_trouble or @is_settled(name)
+  }
+
   earlier = progress.phase(@tenants[name])
   @step(name) catch MoveFailed(e) { return @report_failed_move(name, e) }
   if progress.phase(@tenants[name]) != earlier { @show_status(name) }
@@ -198,6 +218,8 @@ fn Session.show_status(self, name: Name) {
 }
 
 fn Session.report_failed_move(edit self, name: Name, failure: MoveFailed) {
+  claim @has_trouble
+
   cause = failure.cause
   if cause.is_away() { Log.line("handover: store {cause.store}: it's away") }
   @report_trouble(name, "store {cause.store} failed, {cause.reason}")
@@ -206,6 +228,8 @@ fn Session.report_failed_move(edit self, name: Name, failure: MoveFailed) {
 
 // The script goes on after this, so that running transactions aren't lost.
 fn Session.report_trouble(edit self, name: Name, message: Str) {
+  claim @has_trouble
+
   @has_trouble = true
   say(name, message)
 }
