@@ -809,3 +809,23 @@ test "wait and resume are refused while the copy is unusable, and only then" wit
     expect saved_records() == "a = 2 (version 2), b = 1 (version 1), c = 1 (version 1)"
   })
 }
+
+test "a create is refused while a store can't be read, and the script goes on" with scenarios {
+  with_tenant(() => {
+    spoil_copy("west", "beta")
+    has_second = each(false, true)
+    if has_second { spoil_copy("north", "beta") }
+
+    created = run_script("begin t acme\nput t k 1\ncreate beta east\ncommit t")
+    expect created.exit_code == 1
+    expect created.stdout.lines() == [
+      "t: began in east at version 0",
+      "beta: refused, {if has_second { "north" } else { "west" }} can't be read and may have it",
+      "t: committed as version 1",
+    ]
+
+    asked = run_script("status acme\n{each("status beta", "begin t beta")}\nstatus acme")
+    expect asked.exit_code == 3 and asked.stdout == "acme: in east\n"
+    expect asked.stderr.ends_with(" can't be read and may have it\n")
+  })
+}
