@@ -73,12 +73,7 @@ fn World.take_step(edit self, step: Step) {
       Disk.restart(seed)
     }
     :upgrade => if @away.is_empty() { @upgrade() }
-    :create(customer, store) => {
-      if @run("create {customer} {store}").contains("created") {
-        expect not @commits.has(customer)
-        @commits[customer] = 0
-      }
-    }
+    :create(customer, store) => @create(customer, store)
     :commit(customer) => if @commits.get(customer) is some(count) {
       printed = @run("begin t {customer}\nput t count {count + 1}\ncommit t")
       if printed.contains("committed") { @commits[customer] += 1 }
@@ -93,6 +88,22 @@ fn World.take_step(edit self, step: Step) {
 // Leaves out what other tenants' moves print.
 fn World.ask(edit self, customer: Customer, statement: Str) -> List<Text> {
   @run(statement).lines().filter_map(line => Text(try line.strip_prefix("{customer}: ")))
+}
+
+// A tenant that's in no mounted store never ends the run, whichever stores are away.
+fn World.create(edit self, customer: Customer, store: Store) {
+  is_in_sight = Store.all.any(other => Fs.files.has("data/{other}/{customer}.handover/log.0"))
+  printed = @ask(customer, "create {customer} {store}")
+  expect is_in_sight or @session is not none
+
+  if @commits.has(customer) {
+    expect not printed.any(line => line.starts_with("created"))
+  } else if @away.map(other => other.name).min() is some(first) {
+    expect printed == ["refused, {first} can't be read and may have it"]
+  } else {
+    expect printed == ["created in {store}"]
+    @commits[customer] = 0
+  }
 }
 
 // `wait` and `resume` are refused exactly when the status shows that the move can't go on.
