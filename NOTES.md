@@ -34,7 +34,8 @@
 - `resume` and `wait` just print the status if no move is under way, or it has switched.
 - If a move's store can't be made at all, the move fails and leaves nothing to cancel.
 - If the destination fails before the switch, the move stops and transactions go on. Its copy is reported as unusable, and `cancel` or `clear` removes it. The next run can resume it instead, if it can be read, its records agree with the source's, and the source still has the commits that it lacks.
-- A store that can't be read doesn't stop transactions on tenants that other stores own. Since it may hold a copy, no tenant can be created, and a tenant with no move under way reports it as an unusable copy. If there are several, they're reported and cleared one at a time, and the tenant can't move until all have been.
+- A store that can't be read doesn't stop transactions on tenants that other stores own. Since it may hold a copy, a tenant with no move under way reports it as an unusable copy. If there are several, they're reported and cleared one at a time, and the tenant can't move until all have been.
+- If no readable store has a tenant and some store can't be read, `create` is refused, naming the alphabetically first. Other statements about that tenant exit with 3.
 - If a write fails in the owner's store, or as the two stores change roles, the run ends as if it were killed. The commit or the switch that was being saved may have been made.
 - If a store comes back during a run with a copy that's ahead of the owner, `clear` or `cancel` ends the run with 3, and leaves the copy.
 - A tenant whose stores show no owner, two owners or three copies, as after a lost disk or a restore by hand, isn't opened.

@@ -4,7 +4,7 @@ import io
 import system { Stdout }
 import server/wal
 import ./journal
-import ./recovery { Inconsistent }
+import ./recovery { Inconsistent, OutOfReach }
 import ./roles { LostCommits }
 import ./script { Mistake }
 import ./session { Session }
@@ -66,6 +66,7 @@ fn command(compaction_bytes: Int) -> u8 {
       Mistake(e) => report(:mistake, "line {line_number}: {e.message}")
       StoreError(e) => report(:storage_failure, "store {e.store}: {e.reason}")
       Inconsistent(e) => report(:storage_failure, "{e.tenant} can't be opened: {e.reason}")
+      OutOfReach(e) => report(:storage_failure, "{e.tenant} can't be opened: {e.reason()}")
       LostCommits(e) => report(:storage_failure, describe_loss(e))
       io.Error(e) => report(:storage_failure, "{e}")
     }

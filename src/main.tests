@@ -570,7 +570,8 @@ test "a tenant isn't created again while its store is unmounted" with scenarios 
   with_records(() => {
     unmount("east")
     created = run_script("create acme west")
-    expect not created.stdout.contains("created") and created.stderr.contains("east: it's away")
+    expect created.stdout == "acme: refused, east can't be read and may have it\n"
+    expect created.exit_code == 1 and created.stderr.contains("east: it's away")
 
     mount("east")
     expect_transcript("status acme\n> acme: in east")
@@ -579,7 +580,8 @@ test "a tenant isn't created again while its store is unmounted" with scenarios 
 
 fn expect_away(store: Str) {
   ended = run_script("create probe north")
-  expect not ended.stdout.contains("created") and ended.stderr.contains("{store}: it's away")
+  expect ended.stdout == "probe: refused, {store} can't be read and may have it\n"
+  expect ended.exit_code == 1 and ended.stderr.contains("{store}: it's away")
 }
 
 fn remove_by_hand(path: Path) { main_host().run_function(() => io.remove_tree(path)) }

@@ -12,6 +12,11 @@ import ./transfer
 // The stores are in a state that no kill can cause, as when one was lost or restored by hand.
 pub data Inconsistent { tenant: Name, reason: Text }
 
+// No store that can be read has the tenant, and this is the alphabetically first that can't be.
+pub data OutOfReach { tenant: Name, store: Name }
+
+pub fn OutOfReach.reason(self) -> Text { "{@store} can't be read and may have it" }
+
 // Returns none if no store has this tenant.
 pub fn open_tenant(root: Root, name: Name) -> Tenant? {
   places = stores.places(root, name)
@@ -30,7 +35,11 @@ pub fn open_tenant(root: Root, name: Name) -> Tenant? {
     if take found is some(opened) { copies.push(opened) }
   }
 
-  if copies.is_empty() and unreadable.is_empty() { return none }
+  if copies.is_empty() {
+    first = unreadable.first() else return none
+    fail OutOfReach { tenant: name, store: first.store }
+  }
+
   recover(name, copies, unreadable)
 }
 

@@ -134,8 +134,10 @@ test "clearing one store that couldn't be read doesn't forget the copy in anothe
 
 test "an owner that can't be read isn't replaced, or taken for missing" {
   leave_copy("east", :owner)
-  if each(true, false) { leave_copy("west", :catching_up(from_east)) }
   Fs.denied = ["data/east/acme.handover/log.0"]
+  expect open_acme() fails OutOfReach { store: "east", .. }
+
+  leave_copy("west", :catching_up(from_east))
   expect open_acme() fails Inconsistent { .. }
 }
 

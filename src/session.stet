@@ -1,7 +1,7 @@
 // Runs a script's statements on the tenants, and prints what happens.
 import tasks
 import ./progress
-import ./recovery
+import ./recovery { OutOfReach }
 import ./replica { Replica, Seen }
 import ./roles { LostCommits }
 import ./script { Control, Mistake, Operation, Statement }
@@ -86,7 +86,11 @@ fn Session.open(edit self, name: Name) {
 }
 
 fn Session.create(edit self, name: Name, store: Name) {
-  if @try_open(name) {
+  exists = @try_open(name) catch OutOfReach(e) {
+    return @report_trouble(name, "refused, {e.reason()}")
+  }
+
+  if exists {
     @report_trouble(name, "refused, it's already in {@tenants[name].owner.store()}")
     return
   }

@@ -28,7 +28,7 @@ pub const usual_compaction_bytes = 4 << 20
 // Where a store keeps its copy of a tenant, if it has one.
 pub data Place { root: Root, store: Name, tenant: Name }
 
-// Returns the tenant's place in each store.
+// Returns the tenant's place in each store, in alphabetical order.
 pub fn places(root: Root, tenant: Name) -> List<Place> {
   io.list_names(root.path).filter_map(name => Place { root, store: try Name.of(name), tenant })
 }
