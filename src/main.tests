@@ -831,3 +831,15 @@ test "a create is refused while a store can't be read, and the script goes on" w
     expect asked.stderr.ends_with(" can't be read and may have it\n")
   })
 }
+
+test "a tenant's name of more than 246 characters is a mistake" with scenarios {
+  longest = "x".repeat(246)
+  scenarios.run(main, autostart: false, () => {
+    expect run_script("create {longest} east\ncreate {longest}x east\ncreate b east")
+      == CommandResult {
+        exit_code: 2,
+        stdout: "{longest}: created in east\n",
+        stderr: "handover: line 2: a tenant's name may have at most 246 characters, and this has 247\n",
+      }
+  })
+}
