@@ -1,12 +1,12 @@
 // The language of scripts, which have one statement on each line.
 import ./pacing { BatchSize, Pace }
-import ./stores { Name }
+import ./stores { Name, TenantName }
 
 pub type Statement =
-  | create(tenant: Name, store: Name)
-  | begin(id: Text, tenant: Name)
+  | create(tenant: TenantName, store: Name)
+  | begin(id: Text, tenant: TenantName)
   | in_transaction(id: Text, Operation)
-  | on_tenant(tenant: Name, Control)
+  | on_tenant(tenant: TenantName, Control)
   | kill
 
 pub type Operation = get(key: Text) | scan | write(key: Text, value: Text?) | commit | rollback

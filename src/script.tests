@@ -16,6 +16,19 @@ test "a name can't lead out of the data folder, or differ from another only by c
   expect parse("create acme {each("..", "a/b", ".trash", "East")}") fails Mistake { .. }
 }
 
+test "in any statement, a tenant's name is a mistake exactly when it's too long" {
+  orders = ["step", "wait", "pause", "resume", "cancel", "clear", "status"].map(word => "{word} #")
+  form = each(orders + ["create # east", "begin t #", "move # west"])
+  size = each(1, 246, 247, 256, 5000)
+  mistake = parse(form.replace("#", "x".repeat(size))).map(_ => "") catch Mistake(e) { e.message }
+  expect mistake
+    == if size <= 246 {
+      ""
+    } else {
+      "a tenant's name may have at most 246 characters, and this has {size}"
+    }
+}
+
 test "no line makes the parser panic" (line: List<u8>) {
   _ = parse(concat([each("", "put t k ").bytes, line])) catch Mistake { .. } { none }
 }

@@ -14,6 +14,11 @@ fn is_name(text: Str) -> Bool {
   text.size > 0 and text.bytes.all(byte => byte is 'a'..='z' | '0'..='9' | '_' | '-')
 }
 
+// With ".handover" after it, a tenant's name has to fit the 255 bytes that disks allow a folder.
+pub const max_tenant_name_size = 246
+
+pub type TenantName = Name where it.size <= max_tenant_name_size
+
 // A file couldn't be read or written. A write that failed may still have been saved.
 pub data StoreError { store: Name, reason: Text }
 
