@@ -1,6 +1,6 @@
 // The language of scripts, which have one statement on each line.
 import ./pacing { BatchSize, Pace }
-import ./stores { Name, TenantName }
+import ./stores { Name, TenantName, max_tenant_name_size }
 
 pub type Statement =
   | create(tenant: TenantName, store: Name)
@@ -25,8 +25,8 @@ pub fn parse(line: [u8]) -> Statement? {
 
   words = text.words().list()
   match words {
-    ["create", tenant, store] => :create(parse_name(tenant), parse_name(store))
-    ["begin", id, tenant] => :begin(id, parse_name(tenant))
+    ["create", tenant, store] => :create(parse_tenant(tenant), parse_name(store))
+    ["begin", id, tenant] => :begin(id, parse_tenant(tenant))
     ["get", id, key] => :in_transaction(id, :get(key))
     ["scan", id] => :in_transaction(id, :scan)
     ["put", id, key, _, ..] => :in_transaction(id, :write(key, after_words(text, 3)))
@@ -34,15 +34,15 @@ pub fn parse(line: [u8]) -> Statement? {
     ["commit", id] => :in_transaction(id, :commit)
     ["rollback", id] => :in_transaction(id, :rollback)
     ["move", tenant, store, ..] => {
-      :on_tenant(parse_name(tenant), :move(parse_move(store, options: words[3..])))
+      :on_tenant(parse_tenant(tenant), :move(parse_move(store, options: words[3..])))
     }
-    ["step", tenant] => :on_tenant(parse_name(tenant), :step)
-    ["wait", tenant] => :on_tenant(parse_name(tenant), :wait)
-    ["pause", tenant] => :on_tenant(parse_name(tenant), :pause)
-    ["resume", tenant] => :on_tenant(parse_name(tenant), :resume)
-    ["cancel", tenant] => :on_tenant(parse_name(tenant), :cancel)
-    ["clear", tenant] => :on_tenant(parse_name(tenant), :clear)
-    ["status", tenant] => :on_tenant(parse_name(tenant), :status)
+    ["step", tenant] => :on_tenant(parse_tenant(tenant), :step)
+    ["wait", tenant] => :on_tenant(parse_tenant(tenant), :wait)
+    ["pause", tenant] => :on_tenant(parse_tenant(tenant), :pause)
+    ["resume", tenant] => :on_tenant(parse_tenant(tenant), :resume)
+    ["cancel", tenant] => :on_tenant(parse_tenant(tenant), :cancel)
+    ["clear", tenant] => :on_tenant(parse_tenant(tenant), :clear)
+    ["status", tenant] => :on_tenant(parse_tenant(tenant), :status)
     ["kill"] => :kill
     else => fail Mistake { message: "this isn't a statement: {text.trim()}" }
   }
@@ -50,6 +50,13 @@ pub fn parse(line: [u8]) -> Statement? {
 
 fn parse_name(word: Str) -> Name {
   Name.of(word) else fail Mistake { message: "a name may only have a-z, 0-9, _ and -: {word}" }
+}
+
+fn parse_tenant(word: Str) -> TenantName {
+  TenantName.of(parse_name(word)) else fail Mistake {
+    message: "a tenant's name may have at most {max_tenant_name_size} characters, "
+      + "and this has {word.size}",
+  }
 }
 
 fn parse_move(store: Str, options: [Str]) -> MoveRequest {
