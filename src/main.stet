@@ -53,8 +53,9 @@ fn report(ending: Ending, message: Str) -> u8 {
 }
 
 fn describe_loss(loss: LostCommits) -> Text {
-  "{loss.tenant} has lost commits: its owner, {loss.owner.store}, is at version {loss.owner.latest}, "
-    + "but the copy in {loss.ahead.store} is at version {loss.ahead.latest}"
+  LostCommits { tenant: name, owner, ahead } = loss
+  "{name} has lost commits: its owner, {owner.store}, is at version {owner.latest}, "
+    + "but the copy in {ahead.store} is at version {ahead.latest}"
 }
 
 // Tests pass a small `compaction_bytes`, so that a short script compacts its logs.
