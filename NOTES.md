@@ -1,12 +1,7 @@
 # Notes
 
 ## Open questions
-- **Who chooses between resuming and canceling after a kill?** Here the operator does: a move that hadn't switched comes back paused. The engine decides only where there's no choice. It completes a switch that had begun, and cancels a move that had saved nothing yet.
-- **Does "versioned" mean that users can read a record's history?** Taken as no. Each record shows the version that last wrote it, which a move preserves. Older versions are kept only for transactions and moves, and are forgotten some time after those stop needing them.
-- **Can a move be canceled after the switch?** Taken as no, since the destination may have commits that the source lacks. Clear the source and move back.
-- **Should there be a way to give up on a dead store?** Here one that stays unreadable, or a stray symbolic link with a store's name, stops every `create` and every new move until it's taken out of the data folder by hand. The alternative is a statement that forgets it, at the risk of a third copy.
-- **May a disk failure at the switch end running transactions?** Here it ends the run, so those of other tenants end too, which bends rule 2. The alternative is to stop only that tenant's commits.
-- **How many tenants does one run serve?** Taken as a few. Once 32 are open, opening another closes all the idle ones, and each replays its log when it's next used. Taking turns among 33 tenants of 20,000 records was 50 times slower than among 32. The alternative is a setting, or a limit on memory.
+- **Should a loss be remembered if it's found late?** Here only the versions at that moment are compared. If the owner is restored while the store with the later copy is away, the owner takes commits. Once it reaches that copy's version, the copy is just unusable, and `clear` removes it with the commits that only it had. The alternative is to refuse to remove any copy whose records disagree with the owner's.
 
 ## Rules that must always hold
 1. Two overlapping transactions that write the same record never both commit, even from different stores.
@@ -21,21 +16,25 @@
 
 ## Other rules
 - Transactions have snapshot isolation, so only writes conflict. Deleting a record that isn't set counts as a write.
+- There's no readable history. Each record shows the version that last wrote it, which a move preserves.
 - Names of tenants and stores have only a-z, 0-9, `_` and `-`, and a tenant's has at most 246 characters. A key or a transaction's id is any word. A value can't be empty, and loses the spaces around it.
 - A store is made when it's first named. It may be a mount point, but not a symbolic link, or a folder that has capitals on a disk that ignores them. If one store is mounted under two names, `cancel` and `clear` fail rather than remove the owner's copy.
 - A store counts as used from the first `create` or `move` into it, even one that's canceled.
-- A store that goes away during a run is noticed when a tenant is next opened, or a copy there is made or removed.
+- A store that goes away during a run is noticed when a tenant is next opened, or a copy there is made or removed. If it comes back during a run, a tenant that was opened meanwhile reports an unusable copy there until that's cleared, or the tenant is opened again.
 - If a run can't note that an existing store is in use, as in a data folder that can't be written, it says so on standard error and goes on. No copy is made in a store that can't be noted.
 - One run uses a data folder at a time. A second exits with 3, saying that the folder is busy.
 - When a script ends, its running transactions are rolled back, and moves that aren't paused run to their switch.
 - A mistake stops the script, so that it can't commit part of what was meant. A refusal doesn't.
 - A tenant has one move at a time, and its source is only cleared on request, which has to come before the next move.
+- A move can't be canceled after its switch. Clear the source and move back.
+- After a kill, a move that had saved nothing yet is canceled.
 - A commit that's larger than the batch is sent whole, in one step.
 - `resume` and `wait` just print the status if no move is under way, or it has switched.
 - If a move's store can't be made at all, the move fails and leaves nothing to cancel.
 - If the destination fails before the switch, the move stops and transactions go on. Its copy is reported as unusable, and `cancel` or `clear` removes it. The next run can resume it instead, if it can be read, its records agree with the source's, and the source still has the commits that it lacks.
 - A store that can't be read doesn't stop transactions on tenants that other stores own. Since it may hold a copy, a tenant with no move under way reports it as an unusable copy. If there are several, they're reported and cleared one at a time, and the tenant can't move until all have been.
+- A dead store, or a symbolic link with a store's name, blocks creates and new moves until it's removed from the data folder.
 - If no readable store has a tenant and some store can't be read, `create` is refused, naming the alphabetically first. Other statements about that tenant exit with 3.
-- If a write fails in the owner's store, or as the two stores change roles, the run ends as if it were killed. The commit or the switch that was being saved may have been made.
+- If a write fails in the owner's store, or as the two stores change roles, the run ends as if it were killed, with every tenant's transactions. The owner accepts that exception to rule 2. The commit or the switch that was being saved may have been made.
 - If a store comes back during a run with a copy that's ahead of the owner, `clear` or `cancel` ends the run with 3, and leaves the copy.
 - A tenant whose stores show no owner, two owners or three copies, as after a lost disk or a restore by hand, isn't opened.
