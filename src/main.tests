@@ -401,6 +401,7 @@ test "whatever fails in a move, one store accepts transactions, with every commi
 }
 
 test "whatever fails, a copy is created or removed whole" with scenarios {
+  set_time_limit(120s)
   (setup, statement) = each(
     ("", "create beta west"),
     ("move acme west paused\nstep acme", "cancel acme"),
