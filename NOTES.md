@@ -1,7 +1,7 @@
 # Notes
 
 ## Open questions
-- **Should a loss be remembered if it's found late?** Here only the versions at that moment are compared. If the owner is restored while the store with the later copy is away, the owner takes commits. Once it reaches that copy's version, the copy is just unusable, and `clear` removes it with the commits that only it had. The alternative is to refuse to remove any copy whose records disagree with the owner's.
+- **Should an evacuation clear an unusable copy?** Here it only clears sources, since nobody knows what an unusable copy holds. If STORE owns that tenant, its `move` is refused and the evacuation stops. If STORE only has the unusable copy, the evacuation waits for you to `clear` it, and at the script's end it stops and prints the store's line, with no effect on the exit code.
 
 ## Rules that must always hold
 1. Two overlapping transactions that write the same record never both commit, even from different stores.
@@ -13,6 +13,9 @@
 7. A store that's away, and comes back, never costs a tenant its records or gives it a second owner or a third copy.
 8. A readable copy with a later version than its owner's is never removed.
 9. No kill or power cut alone makes a store look away, or an owner look behind.
+10. An evacuation alone never aborts a transaction, changes what one sees or loses a commit.
+11. Once a store is reported closed or evacuating, it gains no tenant until it's reopened or given up, even after a kill.
+12. No copy is cleared or canceled while the owner's files couldn't restore the tenant.
 
 ## Other rules
 - Transactions have snapshot isolation, so only writes conflict. Deleting a record that isn't set counts as a write.
@@ -25,7 +28,7 @@
 - One run uses a data folder at a time. A second exits with 3, saying that the folder is busy.
 - When a script ends, its running transactions are rolled back, and moves that aren't paused run to their switch.
 - A mistake stops the script, so that it can't commit part of what was meant. A refusal doesn't.
-- A tenant has one move at a time, and its source is only cleared on request, which has to come before the next move.
+- A tenant has one move at a time, and its source is only cleared on request or by an evacuation, which has to come before the next move.
 - A move can't be canceled after its switch. Clear the source and move back.
 - After a kill, a move that had saved nothing yet is canceled.
 - A commit that's larger than the batch is sent whole, in one step.
@@ -38,3 +41,8 @@
 - If a write fails in the owner's store, or as the two stores change roles, the run ends as if it were killed, with every tenant's transactions. The owner accepts that exception to rule 2. The commit or the switch that was being saved may have been made.
 - If a store comes back during a run with a copy that's ahead of the owner, `clear` or `cancel` ends the run with 3, and leaves the copy.
 - A tenant whose stores show no owner, two owners or three copies, as after a lost disk or a restore by hand, isn't opened.
+- A loss that's found late isn't remembered. Once a restored owner has reached the version of a copy that was away, that copy is just unusable, and `clear` removes it.
+- A move whose copy was unusable, or whose tenant couldn't be opened, doesn't keep its destination from closing. If it later turns out to be paused, `step`, `wait` and `resume` are refused while that store is closed.
+- An evacuation comes to a tenant that can't be opened when it would be the next to move. The store's line counts it.
+- A `pause` or `cancel` that's refused doesn't stop an evacuation, and nor does `move … paused`, or a `clear` of yours that fails. A `cancel` of an unusable copy stops the evacuation of the owner's store.
+- If closing or reopening a store can't be saved, the statement prints `store east: failed, ` and the reason, and counts as a refusal. The store may then be open or closed.
