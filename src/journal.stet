@@ -88,6 +88,23 @@ pub fn peek(place: Place) -> Standing? {
   Standing { store: place.store, role: outline.role, latest: outline.latest }
 }
 
+// Returns what the files would restore now. Like `peek`, it only reads, so the log may be open.
+pub fn read_back(place: Place) -> (Role, Records) {
+  claim never uses files except [files.read]
+
+  if not place.exists() { fail place.error("the folder is gone") }
+  var replay = Replay()
+  wal.read(place.folder(), log_name, encoded => {
+    replay.apply(bytes.try_decode<Entry>(encoded) else return false)
+    true
+  }) catch e {
+    fail place.error("{e}")
+  }
+
+  Replay { role, records, .. } = take replay
+  (role, records)
+}
+
 pub unique type Journal {
   pub readonly place: Place,
   pub readonly role: Role,

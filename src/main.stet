@@ -5,6 +5,7 @@ import system { Stdout }
 import server/wal
 import ./journal
 import ./recovery { Inconsistent, OutOfReach }
+import ./replica { Unrestorable }
 import ./roles { LostCommits }
 import ./script { Mistake }
 import ./session { Session }
@@ -58,6 +59,11 @@ fn describe_loss(loss: LostCommits) -> Text {
     + "but the copy in {ahead.store} is at version {ahead.latest}"
 }
 
+fn describe_damage(damage: Unrestorable) -> Text {
+  "{damage.tenant} keeps its other copy, since the files of its owner, {damage.store}, "
+    + "couldn't restore it: {damage.reason}"
+}
+
 // Tests pass a small `compaction_bytes`, so that a short script compacts its logs.
 fn command(compaction_bytes: Int) -> u8 {
   options = cli.read<Options>("handover") catch e { return cli.report(e) }
@@ -69,6 +75,7 @@ fn command(compaction_bytes: Int) -> u8 {
       Inconsistent(e) => report(:storage_failure, "{e.tenant} can't be opened: {e.reason}")
       OutOfReach(e) => report(:storage_failure, "{e.tenant} can't be opened: {e.reason()}")
       LostCommits(e) => report(:storage_failure, describe_loss(e))
+      Unrestorable(e) => report(:storage_failure, describe_damage(e))
       io.Error(e) => report(:storage_failure, "{e}")
     }
   }

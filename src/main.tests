@@ -844,3 +844,25 @@ test "a tenant's name of more than 246 characters is a mistake" with scenarios {
       }
   })
 }
+
+test "clear and cancel keep the copy, and end the run, if the owner's files are lost"
+    with scenarios {
+  (before, order, owner, other) = each(
+    ("move acme west\nwait acme", "clear", "west", "east"),
+    ("move acme west paused\nstep acme", "cancel", "east", "west"),
+  )
+  with_records(() => {
+    process = start_command("data")
+    process.type_text("{before}\n")
+    wait(1s)
+    (printed, kept) = (process.stdout(), log_in(other))
+    if each(false, true) { spoil_copy(owner, "acme") } else { unmount(owner) }
+
+    process.type_text("{order} acme\nstatus acme\n")
+    process.close_input()
+    expect process.wait_for_exit(10s) == 3 and process.stdout() == printed
+    expect process.stderr()
+      .contains("acme keeps its other copy, since the files of its owner, {owner},")
+    expect log_in(other) == kept
+  })
+}

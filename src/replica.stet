@@ -18,6 +18,9 @@ pub fn Transaction.get(self, records: Records, key: Text) -> Seen? {
   Seen { value: record.value, version: record.version }
 }
 
+// The owner's files were damaged, removed or replaced while the tenant was open.
+pub data Unrestorable { tenant: Name, store: Name, reason: Text }
+
 pub unique type Replica {
   journal: Journal,
   pub readonly records: Records,
@@ -51,6 +54,32 @@ pub spec fn Replica.has_whole_log(self) -> Bool { @records.horizon == @saved().s
 
 pub fn Replica.standing(self) -> Standing {
   Standing { store: @store(), role: @role(), latest: @latest() }
+}
+
+// Reads the files afresh, and fails unless they'd restore this copy as the owner.
+pub fn Replica.check_restorable(self) {
+  claim if succeeds {
+    any journal.read_back(place) returned found {
+      identical(place, @place())
+        and found.0 is :owner
+        and found.1.latest() == @latest()
+        and found.1.is_copy_of(@records)
+    }
+  }
+
+  (role, found) = journal.read_back(@place()) catch e { fail @unrestorable(e.reason) }
+  if role is not :owner { fail @unrestorable("they don't show it as the owner") }
+  if found.latest() != @latest() {
+    fail @unrestorable("they're at version {found.latest()}, and not {@latest()}")
+  }
+
+  has_same_records = found.is_matched_by(@records, @latest(), through: none)
+    and @records.is_matched_by(found, @latest(), through: none)
+  if not has_same_records { fail @unrestorable("they hold different records") }
+}
+
+fn Replica.unrestorable(self, reason: Str) -> Unrestorable {
+  Unrestorable { tenant: @place().tenant, store: @store(), reason }
 }
 
 pub fn Replica.begin(edit self, id: Text) {

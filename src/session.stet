@@ -2,7 +2,7 @@
 import tasks
 import ./progress
 import ./recovery { OutOfReach }
-import ./replica { Replica, Seen }
+import ./replica { Replica, Seen, Unrestorable }
 import ./roles { LostCommits }
 import ./script { Control, Mistake, Operation, Statement }
 import ./stores { Name, Place, Root, StoreError }
@@ -140,6 +140,7 @@ fn Session.control(edit self, name: Name, control: Control) {
       MoveFailed(e) => @report_failed_move(name, e)
       StoreError(e) => fail e
       LostCommits(e) => fail e
+      Unrestorable(e) => fail e
     }
   }
 }

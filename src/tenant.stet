@@ -327,8 +327,13 @@ fn Tenant.remove_copy(edit self, place: Place) {
     }
   }
 
+  claim before Place.remove(_) {
+    any Replica.check_restorable(owner) returned _ { identical(owner, (old self).owner) }
+  }
+
   is_unchecked = @move is :stranded(_)
-  @move = :stranded(place)
+  @move = :stranded(place)  // This frees the copy's memory before the owner's files are read.
+  @owner.check_restorable()
   {
     place.check_apart_from(@owner.place())
 
