@@ -4,12 +4,10 @@ import io
 import system { Stdout }
 import server/wal
 import ./journal
-import ./recovery { Inconsistent, OutOfReach }
-import ./replica { Unrestorable }
-import ./roles { LostCommits }
+import ./recovery
 import ./script { Mistake }
 import ./session { Session }
-import ./stores { Root, StoreError }
+import ./stores { Root }
 import ./tenant
 
 // The claims about what's saved and removed are on these functions, so nothing may go around them.
@@ -53,31 +51,13 @@ fn report(ending: Ending, message: Str) -> u8 {
   io.report(ending.code, "handover: {system.unquoted_line(message)}")
 }
 
-fn describe_loss(loss: LostCommits) -> Text {
-  LostCommits { tenant: name, owner, ahead } = loss
-  "{name} has lost commits: its owner, {owner.store}, is at version {owner.latest}, "
-    + "but the copy in {ahead.store} is at version {ahead.latest}"
-}
-
-fn describe_damage(damage: Unrestorable) -> Text {
-  "{damage.tenant} keeps its other copy, since the files of its owner, {damage.store}, "
-    + "couldn't restore it: {damage.reason}"
-}
-
 // Tests pass a small `compaction_bytes`, so that a short script compacts its logs.
 fn command(compaction_bytes: Int) -> u8 {
   options = cli.read<Options>("handover") catch e { return cli.report(e) }
   var line_number = 0
   ending = run(options, compaction_bytes, edit line_number) catch failure {
-    return match failure {
-      Mistake(e) => report(:mistake, "line {line_number}: {e.message}")
-      StoreError(e) => report(:storage_failure, "store {e.store}: {e.reason}")
-      Inconsistent(e) => report(:storage_failure, "{e.tenant} can't be opened: {e.reason}")
-      OutOfReach(e) => report(:storage_failure, "{e.tenant} can't be opened: {e.reason()}")
-      LostCommits(e) => report(:storage_failure, describe_loss(e))
-      Unrestorable(e) => report(:storage_failure, describe_damage(e))
-      io.Error(e) => report(:storage_failure, "{e}")
-    }
+    if failure is Mistake(e) { return report(:mistake, "line {line_number}: {e.message}") }
+    return report(:storage_failure, "{failure}")
   }
 
   ending.code

@@ -12,10 +12,18 @@ import ./transfer
 // The stores are in a state that no kill can cause, as when one was lost or restored by hand.
 pub data Inconsistent { tenant: Name, reason: Text }
 
+pub Inconsistent is Shown {
+  fn text(self) -> Text { "{@tenant} can't be opened: {@reason}" }
+}
+
 // No store that can be read has the tenant, and this is the alphabetically first that can't be.
 pub data OutOfReach { tenant: Name, store: Name }
 
 pub fn OutOfReach.reason(self) -> Text { "{@store} can't be read and may have it" }
+
+pub OutOfReach is Shown {
+  fn text(self) -> Text { "{@tenant} can't be opened: {@reason()}" }
+}
 
 // Returns none if no store has this tenant.
 pub fn open_tenant(root: Root, name: Name) -> Tenant? {

@@ -21,6 +21,13 @@ pub fn Transaction.get(self, records: Records, key: Text) -> Seen? {
 // The owner's files were damaged, removed or replaced while the tenant was open.
 pub data Unrestorable { tenant: Name, store: Name, reason: Text }
 
+pub Unrestorable is Shown {
+  fn text(self) -> Text {
+    "{@tenant} keeps its other copy, since the files of its owner, {@store}, "
+      + "couldn't restore it: {@reason}"
+  }
+}
+
 pub unique type Replica {
   journal: Journal,
   pub readonly records: Records,

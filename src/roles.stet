@@ -54,6 +54,13 @@ fn is_half_switched(source: Standing, destination: Standing) -> Bool {
 // Another copy has commits that the owner lacks, as when the owner's store was restored.
 pub data LostCommits { tenant: Name, owner: Standing, ahead: Standing }
 
+pub LostCommits is Shown {
+  fn text(self) -> Text {
+    "{@tenant} has lost commits: its owner, {@owner.store}, is at version {@owner.latest}, "
+      + "but the copy in {@ahead.store} is at version {@ahead.latest}"
+  }
+}
+
 pub fn check_not_behind(tenant: Name, owner: Standing, copies: [Standing]) {
   claim succeeds == every other in copies { other.latest <= owner.latest }
 

@@ -22,6 +22,10 @@ pub type TenantName = Name where it.size <= max_tenant_name_size
 // A file couldn't be read or written. A write that failed may still have been saved.
 pub data StoreError { store: Name, reason: Text }
 
+pub StoreError is Shown {
+  fn text(self) -> Text { "store {@store}: {@reason}" }
+}
+
 // The data folder.
 pub data Root {
   path: Path,
