@@ -866,3 +866,79 @@ test "clear and cancel keep the copy, and end the run, if the owner's files are 
     expect log_in(other) == kept
   })
 }
+
+// Creates these tenants in east, with no records.
+fn with_tenants(names: Str, scene: fn()) {
+  scenarios.run(main, autostart: false, () => {
+    expect run_script(names.words().map(name => "create {name} east").join("\n")).exit_code == 0
+    scene()
+  })
+}
+
+test "a list has each tenant with any copy in the store, alphabetically" with scenarios {
+  transcript = """
+    list east
+    > a: in west, east can be cleared
+    > a-b: in east
+    > c: in west, copying version 0 to east, 0 records so far (paused)
+    > store east: open, 3 tenants
+    """
+  with_tenants("a-b a", () => {
+    expect run_script("create c west\ncreate d west\nmove c east paused\nmove a west").exit_code
+      == 0
+
+    // A kill can leave a folder in which nothing was saved, for a move or for a new tenant.
+    for name in ["d.handover", "e.handover", "notes"] { write_file("data/east/{name}/log.0", "") }
+    expect_transcript(transcript)
+  })
+}
+
+test "a list goes on past a tenant that can't be opened" with scenarios {
+  reason = each("west can't be read", "there isn't exactly one", "acme has lost commits")
+  with_tenants("a acme b", () => {
+    backup = log_in("east")
+    expect run_script("{second_commit}\nmove acme west paused").exit_code == 0
+    match reason {
+      "acme has lost commits" => write_file("data/east/acme.handover/log.0", backup)
+      else => remove_by_hand("data/east/acme.handover")
+    }
+
+    if reason == "west can't be read" { spoil_copy("west", "acme") }
+    expect run_script("create z west").exit_code == 0
+
+    listed = run_script("list west\nstatus b")
+    expect listed.exit_code == 1 and listed.stderr.contains(reason)
+    expect listed.stdout.lines()
+      == ["acme: can't be opened", "z: in west", "store west: open, 2 tenants", "b: in east"]
+  })
+}
+
+fn each_store_statement(store: Str) -> Text { "list {store}" }
+
+test "a store with no folder is a mistake" with scenarios {
+  store = each("eats", "notes")
+  with_tenants("a b c", () => {
+    write_file("data/notes", "")
+    expect run_script("{each_store_statement(store)}\nlist east")
+      == CommandResult { exit_code: 2, stderr: "handover: line 1: there's no store {store}\n" }
+  })
+}
+
+test "a store that can't be read is refused, and the script goes on" with scenarios {
+  with_tenants("a", () => {
+    expect run_script("create b west").exit_code == 0
+    if each(false, true) {
+      unmount("east")
+    } else {
+      main_host().edit_disk(disk => { disk.denied = ["data/east"] })
+    }
+
+    ended = run_script("{each_store_statement("east")}\nlist west")
+    expect ended.exit_code == 1 and ended.stderr.contains("handover: store east: ")
+    expect ended.stdout.lines() == [
+      "store east: refused, it can't be read",
+      "b: in west, the copy in east is unusable and can be cleared",
+      "store west: open, 1 tenant",
+    ]
+  })
+}

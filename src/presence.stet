@@ -53,6 +53,18 @@ fn Store.make(self) {
   io.make_folders(@folder())
 }
 
+// A disk can go at any time, so this comes before each look, creation and removal.
+fn Store.check(self) {
+  // A link could give one store two names. Clearing the "other" copy would remove the only one.
+  found = @metadata() catch e { fail @error("{e}") }
+  if found?.kind == :link { fail @error("a store can't be a symbolic link") }
+
+  is_away = @is_away() catch e { fail @error("{e}") }
+  if is_away { fail @error(away_reason) }
+}
+
+fn Store.error(self, reason: Str) -> StoreError { StoreError { store: @name, reason } }
+
 fn Store.is_away(self) -> Bool {
   if io.exists(@mark()) or not io.exists(@folder()) { return false }
 

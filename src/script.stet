@@ -7,11 +7,14 @@ pub type Statement =
   | begin(id: Text, tenant: TenantName)
   | in_transaction(id: Text, Operation)
   | on_tenant(tenant: TenantName, Control)
+  | on_store(store: Name, StoreControl)
   | kill
 
 pub type Operation = get(key: Text) | scan | write(key: Text, value: Text?) | commit | rollback
 
 pub type Control = move(MoveRequest) | step | wait | pause | resume | cancel | clear | status
+
+pub type StoreControl = | list
 
 pub data MoveRequest { to: Name, pace: Pace = Pace {}, is_paused: Bool = false }
 
@@ -43,6 +46,7 @@ pub fn parse(line: [u8]) -> Statement? {
     ["cancel", tenant] => :on_tenant(parse_tenant(tenant), :cancel)
     ["clear", tenant] => :on_tenant(parse_tenant(tenant), :clear)
     ["status", tenant] => :on_tenant(parse_tenant(tenant), :status)
+    ["list", store] => :on_store(parse_name(store), :list)
     ["kill"] => :kill
     else => fail Mistake { message: "this isn't a statement: {text.trim()}" }
   }

@@ -1,10 +1,13 @@
 // Runs a script's statements on the tenants, and prints what happens.
+part store_control
+
+import system
 import tasks
 import ./progress
 import ./recovery { OutOfReach }
 import ./replica { Replica, Seen, Unrestorable }
 import ./roles { LostCommits }
-import ./script { Control, Mistake, Operation, Statement }
+import ./script { Control, Mistake, Operation, Statement, StoreControl }
 import ./stores { Name, Place, Root, StoreError }
 import ./tenant { MoveFailed, Outcome, Refusal, Tenant }
 
@@ -50,13 +53,16 @@ pub fn Session.new(take root: Root) -> Session {
 }
 
 pub fn Session.run(edit self, statement: Statement) {
-  claim if statement is :create(_, _) | :on_tenant(_, _) { @has_views_of(old self) }
+  claim if statement is :create(_, _) | :on_tenant(_, _) | :on_store(_, _) {
+    @has_views_of(old self)
+  }
 
   match statement {
     :create(name, store) => @create(name, store)
     :begin(id, name) => @begin(id, name)
     :in_transaction(id, operation) => @operate(id, operation)
     :on_tenant(name, control) => @control(name, control)
+    :on_store(store, control) => @control_store(store, control)
     :kill => tasks.quit(killed_exit_code)
   }
 
@@ -232,11 +238,11 @@ fn Session.report_failed_move(edit self, name: Name, failure: MoveFailed) {
 }
 
 // The script goes on after this, so that running transactions aren't lost.
-fn Session.report_trouble(edit self, name: Name, message: Str) {
+fn Session.report_trouble(edit self, subject: Str, message: Str) {
   claim @has_trouble
 
   @has_trouble = true
-  say(name, message)
+  say(subject, message)
 }
 
 fn say(subject: Str, message: Str) { Console.print("{subject}: {message}") }

@@ -42,6 +42,24 @@ pub fn places(root: Root, tenant: Name) -> List<Place> {
   io.list_names(root.path).filter_map(name => Place { root, store: try Name.of(name), tenant })
 }
 
+// Returns false if the store has no folder. A link counts as a store, which can't be read.
+pub fn Root.has_store(self, name: Name) -> Bool {
+  store = Store { root: self, name }
+  (io.list_names(@path).has(name) and store.metadata()?.kind is some(:folder | :link)) catch e {
+    fail store.error("{e}")
+  }
+}
+
+// Returns the tenants that have a folder in this store, in alphabetical order.
+pub fn Root.tenants_in(self, name: Name) -> List<Name> {
+  store = Store { root: self, name }
+  store.check()
+  folders = io.list_names(store.folder()) catch e { fail store.error("{e}") }
+
+  // The folders are in another order, as a-b.handover comes before a.handover.
+  folders.filter_map(folder => Name.of(try folder.strip_suffix(".handover"))).sorted()
+}
+
 // The suffix keeps recovery from taking someone else's folder for an empty copy, and removing it.
 pub fn Place.folder(self) -> Path { "{@root.path}/{@store}/{@tenant}.handover" }
 
@@ -54,12 +72,12 @@ pub fn Place.is_listed(self) -> Bool {
 }
 
 pub fn Place.exists(self) -> Bool {
-  @check_store()
+  @home().check()
   io.exists(@folder()) catch e { fail @error("{e}") }
 }
 
 pub fn Place.create(self) {
-  @check_store()
+  @home().check()
 
   // The store is made separately, so that its name is synced even if a killed run made it.
   store = @home()
@@ -107,16 +125,6 @@ pub fn Place.empty_trash(self) {
   } catch e {
     fail @error("{e}")
   }
-}
-
-// A disk can go at any time, so this comes before each look, creation and removal.
-fn Place.check_store(self) {
-  // A link could give one store two names. Clearing the "other" copy would remove the only one.
-  found = @home().metadata() catch e { fail @error("{e}") }
-  if found?.kind == :link { fail @error("a store can't be a symbolic link") }
-
-  is_away = @home().is_away() catch e { fail @error("{e}") }
-  if is_away { fail @error(away_reason) }
 }
 
 fn Place.home(self) -> Store { Store { root: @root, name: @store } }

@@ -90,6 +90,16 @@ pub fn Tenant.has_transactions(self) -> Bool {
   @owner.running.size > 0 or (@move is :draining(source) and source.running.size > 0)
 }
 
+// A store that couldn't be read counts as having one.
+pub fn Tenant.has_copy_in(self, store: Name) -> Bool {
+  if @owner.store() == store or @unreadable.any(place => place.store == store) { return true }
+  match @move {
+    :idle => false
+    :sending(other) | :draining(other) => other.store() == store
+    :stranded(place) => place.store == store
+  }
+}
+
 pub fn Tenant.begin(edit self, id: Text) {
   require not @is_running(id)
   claim @leaves_others_alone(old self, id) and @owner.running.has(id)
