@@ -15,6 +15,11 @@ claim never uses wal.BlockingLog.append except [journal.append]
 claim never uses wal.BlockingLog.checkpoint_if_due except [journal.Journal.compact_if_due]
 claim never uses stores.Place.remove except [tenant.Tenant.remove_copy, recovery.open_copy]
 
+// No copy is made in a store without first finding that it's open.
+claim before stores.Place.create(place) inside Session.create, tenant.Tenant.start_move {
+  last Root.is_closed(_, place.store) returned false
+}
+
 // Runs a script of transactions, and of moves that take a tenant from one store to another.
 data Options {
   folder: cli.File,   // the data folder, which holds a folder for each store

@@ -913,7 +913,9 @@ test "a list goes on past a tenant that can't be opened" with scenarios {
   })
 }
 
-fn each_store_statement(store: Str) -> Text { "list {store}" }
+fn each_store_statement(store: Str) -> Text {
+  each("list {store}", "reopen {store}", "evacuate {store} west", "evacuate {store} {store}")
+}
 
 test "a store with no folder is a mistake" with scenarios {
   store = each("eats", "notes")
@@ -940,5 +942,86 @@ test "a store that can't be read is refused, and the script goes on" with scenar
       "b: in west, the copy in east is unusable and can be cleared",
       "store west: open, 1 tenant",
     ]
+  })
+}
+
+const empty_east = "move a west\nwait a\nclear a"
+
+fn expect_closed(store: Str) {
+  expect_transcript("create probe {store}\n> probe: refused, {store} is closed", exit_code: 1)
+}
+
+test "a closed store takes no tenant until it's reopened" with scenarios {
+  transcript = """
+    list east
+    > store east: closed, 0 tenants
+    create d east
+    > d: refused, east is closed
+    create a east
+    > a: refused, it's already in west
+    move c east
+    > c: refused, east is closed
+    evacuate west east
+    > store west: refused, east is closed
+    evacuate east east
+    > store east: refused, it's the same store
+    evacuate east west
+    > store east: closed, 0 tenants
+    reopen east
+    > store east: open, 0 tenants
+    move c east paused
+    > c: in west, copying version 0 to east, 0 records so far (paused)
+    move b east paused
+    > b: in west, copying version 0 to east, 0 records so far (paused)
+    evacuate east west
+    > store east: refused, b is moving in
+    list east
+    > b: in west, copying version 0 to east, 0 records so far (paused)
+    > c: in west, copying version 0 to east, 0 records so far (paused)
+    > store east: open, 2 tenants
+    """
+  with_tenants("a", () => {
+    expect run_script("create b west\ncreate c west\n{empty_east}\nevacuate east west").exit_code
+      == 0
+    power_loss()
+    expect_transcript(transcript, exit_code: 1)
+  })
+}
+
+test "a store stays closed while it's away, and not once it's given up" with scenarios {
+  with_tenants("a", () => {
+    expect run_script("{empty_east}\nevacuate east west").exit_code == 0
+    unmount("east")
+    expect_transcript("")
+    mount("east")
+    expect_closed("east")
+
+    remove_by_hand("data/east")
+    expect_transcript("create b east\n> b: created in east")
+    power_loss()
+    expect_transcript("list east\n> b: in east\n> store east: open, 1 tenant")
+  })
+}
+
+test "a move that was out of sight as its destination closed can't go on" with scenarios {
+  hidden = "data/{each("east", "west")}/acme.handover/log.0"
+  order = each("step", "wait", "resume")
+  with_records(() => {
+    expect run_script("move acme west paused").exit_code == 0
+    main_host().edit_disk(disk => { disk.denied = [hidden] })
+    expect run_script("evacuate west north").stdout.ends_with("store west: closed, 1 tenant\n")
+    main_host().edit_disk(disk => { disk.denied = [] })
+
+    expect_transcript("{order} acme\n> acme: refused, west is closed", exit_code: 1)
+    expect run_script("reopen west\nwait acme\nclear acme").exit_code == 0
+  })
+}
+
+test "a store that can't be closed isn't reported closed, and transactions go on" with scenarios {
+  with_records(() => {
+    (exit_code, lines) =
+      run_with_failure("begin t acme\nput t a 2", 0, "evacuate east west\ncommit t")
+    expect exit_code == 1 and lines[0].starts_with("store east: failed, ")
+    expect lines[1..] == ["t: committed as version 2"]
   })
 }

@@ -17,7 +17,9 @@ type Store { root: read Root, name: read Name }
 // with is left for the next run, so that the others' tenants still open.
 pub fn take_stock(root: Root) {
   listed = io.list_names(root.path)
-  keep_notes(root, listed) catch e { Log.line("handover: can't update the list of stores: {e}") }
+  for notes in [root.notes(), root.closed()] {
+    keep_notes(notes, listed) catch e { Log.line("handover: can't update the list of stores: {e}") }
+  }
 
   for name in listed.filter_map(name => Name.of(name)) {
     store = Store { root, name }
@@ -27,13 +29,13 @@ pub fn take_stock(root: Root) {
   }
 }
 
-fn keep_notes(root: Root, listed: [Text]) {
-  if not io.exists(root.notes()) { return }
-  for name in io.list_names(root.notes()) {
-    if not listed.has(name) { io.remove("{root.notes()}/{name}") }
+fn keep_notes(notes: Path, listed: [Text]) {
+  if not io.exists(notes) { return }
+  for name in io.list_names(notes) {
+    if not listed.has(name) { io.remove("{notes}/{name}") }
   }
 
-  io.sync(root.notes())  // A killed run may have changed them.
+  io.sync(notes)  // A killed run may have changed them.
 }
 
 fn Store.adopt(self) {

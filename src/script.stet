@@ -14,7 +14,7 @@ pub type Operation = get(key: Text) | scan | write(key: Text, value: Text?) | co
 
 pub type Control = move(MoveRequest) | step | wait | pause | resume | cancel | clear | status
 
-pub type StoreControl = | list
+pub type StoreControl = list | evacuate(to: Name, Pace) | reopen
 
 pub data MoveRequest { to: Name, pace: Pace = Pace {}, is_paused: Bool = false }
 
@@ -47,6 +47,8 @@ pub fn parse(line: [u8]) -> Statement? {
     ["clear", tenant] => :on_tenant(parse_tenant(tenant), :clear)
     ["status", tenant] => :on_tenant(parse_tenant(tenant), :status)
     ["list", store] => :on_store(parse_name(store), :list)
+    ["evacuate", store, to, ..] => :on_store(parse_name(store), parse_evacuation(to, words[3..]))
+    ["reopen", store] => :on_store(parse_name(store), :reopen)
     ["kill"] => :kill
     else => fail Mistake { message: "this isn't a statement: {text.trim()}" }
   }
@@ -66,20 +68,39 @@ fn parse_tenant(word: Str) -> TenantName {
 fn parse_move(store: Str, options: [Str]) -> MoveRequest {
   var request = MoveRequest { to: parse_name(store) }
   for option in options {
-    (name, digits) = option.cut('=')
-    number = digits?.parse_digits(10)
     if option == "paused" {
       request.is_paused = true
-    } else if name == "batch" and number is some(count) and BatchSize.of(count) is some(batch) {
-      request.pace.batch = batch
-    } else if name == "lag" and number is some(count) and Size.of(count) is some(max_lag) {
-      request.pace.max_lag = max_lag
-    } else {
+    } else if not set_pace(edit request.pace, option) {
       fail Mistake { message: "expected batch=N (from 1), lag=N (from 0) or paused: {option}" }
     }
   }
 
   request
+}
+
+fn parse_evacuation(store: Str, options: [Str]) -> StoreControl {
+  to = parse_name(store)
+  var pace = Pace {}
+  for option in options {
+    if not set_pace(edit pace, option) {
+      fail Mistake { message: "expected batch=N (from 1) or lag=N (from 0): {option}" }
+    }
+  }
+
+  :evacuate(to, pace)
+}
+
+// Returns false if the option isn't a valid batch or lag.
+fn set_pace(edit pace: Pace, option: Str) -> Bool {
+  (name, digits) = option.cut('=')
+  number = digits?.parse_digits(10) else return false
+  match name {
+    "batch" => pace.batch = BatchSize.of(number) else return false
+    "lag" => pace.max_lag = Size.of(number) else return false
+    else => return false
+  }
+
+  true
 }
 
 fn after_words(text: Str, count: Int) -> Text {

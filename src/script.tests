@@ -40,3 +40,11 @@ test "a move's options" {
   option = each("batch=0", "lag=-1", "lag", "paused=1", "batch=99999999999999999999")
   expect parse("move acme west {option}") fails Mistake { .. }
 }
+
+test "an evacuation's options" {
+  expect parse("evacuate east west lag=0 batch=2")
+    == :on_store("east", :evacuate("west", Pace { batch: 2, max_lag: 0 }))
+  expect parse("evacuate east {each("", "West", "west paused", "west batch=0")}") fails Mistake {
+    ..,
+  }
+}

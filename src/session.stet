@@ -1,14 +1,16 @@
 // Runs a script's statements on the tenants, and prints what happens.
 part store_control
 
+import io
 import system
 import tasks
 import ./progress
 import ./recovery { OutOfReach }
 import ./replica { Replica, Seen, Unrestorable }
 import ./roles { LostCommits }
+import ./roster { Roster, Stage }
 import ./script { Control, Mistake, Operation, Statement, StoreControl }
-import ./stores { Name, Place, Root, StoreError }
+import ./stores { Name, Place, Root, StoreClosed, StoreError }
 import ./tenant { MoveFailed, Outcome, Refusal, Tenant }
 
 const killed_exit_code: u8 = 137  // what a shell reports for SIGKILL
@@ -101,6 +103,7 @@ fn Session.create(edit self, name: Name, store: Name) {
     return
   }
 
+  @root.check_open(store) catch StoreClosed(e) { return @report_trouble(name, "refused, {e}") }
   @tenants[name] = Tenant(Replica.create(Place { root: @root, store, tenant: name }, :owner, 0))
   say(name, "created in {store}")
 }
@@ -143,6 +146,7 @@ fn Session.control(edit self, name: Name, control: Control) {
   @try_control(name, control) catch failure {
     match failure {
       Refusal(refusal) => @report_trouble(name, "refused, {refusal.reason}")
+      StoreClosed(e) => @report_trouble(name, "refused, {e}")
       MoveFailed(e) => @report_failed_move(name, e)
       StoreError(e) => fail e
       LostCommits(e) => fail e
@@ -157,6 +161,13 @@ fn Session.try_control(edit self, name: Name, control: Control) {
   if control is :step | :pause { @tenants[name].check_sending() }
   if control is :wait | :resume and @tenants[name].move is :stranded(place) {
     return @report_trouble(name, "refused, the copy in {place.store} is unusable")
+  }
+
+  // The destination may have been closed while its copy, or the owner's, couldn't be read.
+  if control is :step | :wait | :resume
+      and not @moving.has(name)
+      and @tenants[name].move is :sending(destination) {
+    @tenants[name].check_open(destination.store())
   }
 
   match control {

@@ -5,30 +5,66 @@ fn Session.control_store(edit self, store: Name, control: StoreControl) {
   {
     if not @root.has_store(store) { fail Mistake { message: "there's no store {store}" } }
     match control {
-      :list => say_store(store, "open", @survey(store, is_listing: true))
+      :list => @list(store)
+      :evacuate(to, _) => @evacuate(store, to)
+      :reopen => @reopen(store)
     }
-  } catch StoreError(e) {
-    explain("{e}")
-    @report_trouble("store {store}", "refused, it can't be read")
+  } catch failure {
+    match failure {
+      StoreError(e) => {
+        explain("{e}")
+        @report_trouble("store {store}", "refused, it can't be read")
+      }
+      io.Error(e) => @report_trouble("store {store}", "failed, {e}")
+      Mistake(e) => fail e
+    }
   }
 }
 
+fn Session.list(edit self, store: Name) {
+  state = if @root.is_closed(store) { "closed" } else { "open" }
+  say_store(store, state, @survey(store, is_listing: true))
+}
+
+fn Session.evacuate(edit self, store: Name, to: Name) {
+  tenants = @survey(store)
+  if @refusal_to_evacuate(store, to, tenants) is some(reason) {
+    return @report_trouble("store {store}", "refused, {reason}")
+  }
+
+  @root.close(store)
+  say_store(store, "closed", tenants)
+}
+
+fn Session.refusal_to_evacuate(self, store: Name, to: Name, tenants: Roster) -> Text? {
+  if to == store { return "it's the same store" }
+  if @root.is_closed(to) { return "{to} is closed" }
+  "{try tenants.first(:arriving)} is moving in"
+}
+
+fn Session.reopen(edit self, store: Name) {
+  tenants = @survey(store)
+  @root.reopen(store)
+  say_store(store, "open", tenants)
+}
+
 // Opens each of the store's tenants, since a folder alone may be what a kill left of a create.
-fn Session.survey(edit self, store: Name, is_listing: Bool = false) -> Int {
-  var count = 0
+fn Session.survey(edit self, store: Name, is_listing: Bool = false) -> Roster {
+  var tenants = Roster()
   for name in @root.tenants_in(store) {
     exists = @try_open(name) catch failure {
       if is_listing { @report_unopened(name, "{failure}") }
-      count += 1
+      tenants.put(name, :ready)
       continue
     }
 
-    if not exists or not @tenants[name].has_copy_in(store) { continue }
+    if not exists { continue }
+    stage = roster.stage_in(store, @tenants[name], @moving.has(name)) else continue
     if is_listing { @show_status(name) }
-    count += 1
+    tenants.put(name, stage)
   }
 
-  count
+  tenants
 }
 
 fn Session.report_unopened(edit self, name: Name, reason: Str) {
@@ -36,8 +72,8 @@ fn Session.report_unopened(edit self, name: Name, reason: Str) {
   @report_trouble(name, "can't be opened")
 }
 
-fn say_store(store: Name, state: Str, tenant_count: Int) {
-  say("store {store}", "{state}, {tenant_count.with_noun("tenant", "tenants")}")
+fn say_store(store: Name, state: Str, tenants: Roster) {
+  say("store {store}", "{state}, {tenants.size().with_noun("tenant", "tenants")}")
 }
 
 fn explain(reason: Str) { Log.line("handover: {system.unquoted_line(reason)}") }

@@ -1,6 +1,6 @@
 // The layout of the data folder. ROOT/STORE/TENANT.handover holds one store's copy of one tenant.
 // There's no catalog of tenants, so nothing can disagree with what the stores say themselves.
-part presence
+part presence, closing
 
 import file_details
 import io

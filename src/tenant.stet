@@ -248,6 +248,7 @@ fn Tenant.publish(edit self, take writes: Writes) {
 pub fn Tenant.start_move(edit self, store: Name, pace: Pace) {
   if @move is not :idle { fail Refusal.unfinished_move }
   if store == @owner.store() { fail Refusal.already_there }
+  @check_open(store)
 
   place = Place { ..@owner.place(), store }
   plan = Plan { from: @owner.store(), pace }
@@ -258,6 +259,11 @@ pub fn Tenant.start_move(edit self, store: Name, pace: Pace) {
   }
 
   @move = :sending(destination)
+}
+
+// Fails unless the store may receive this tenant.
+pub fn Tenant.check_open(self, store: Name) {
+  @owner.place().root.check_open(store) catch StoreError(cause) { fail MoveFailed { cause } }
 }
 
 pub fn Tenant.check_sending(self) {

@@ -1,0 +1,42 @@
+// A store's tenants, grouped by how far each is from having left it.
+import sorted { SortedSet }
+import ./stores { Name }
+import ./tenant { Tenant }
+
+// How a tenant stands to one store that has a copy of it.
+pub type Stage =
+  | clearable  // Its source, wherever that is, can be cleared.
+  | leaving    // Its move out is taking steps.
+  | ready      // It's the store's to move or resume, or it couldn't be opened.
+  | arriving   // Its move in hasn't switched.
+  | waiting    // Its source has old transactions, or this store's copy is unusable.
+
+// Returns none if the store has no copy of the tenant.
+pub fn stage_in(store: Name, customer: Tenant, is_moving: Bool) -> Stage? {
+  if not customer.has_copy_in(store) { return none }
+
+  is_owner = customer.owner.store() == store
+  match customer.move {
+    :draining(_) => if customer.can_clear_source() { :clearable } else { :waiting }
+    :sending(_) if not is_owner => :arriving
+    :sending(_) => if is_moving { :leaving } else { :ready }
+    :idle | :stranded(_) => if is_owner { :ready } else { :waiting }
+  }
+}
+
+pub type Roster { by_stage: Map<Stage, SortedSet<Name>> }
+
+pub fn Roster.new() -> Roster { Roster { by_stage: Map() } }
+
+pub fn Roster.size(self) -> Int { @by_stage.map((_, names) => names.size()).sum() }
+
+// With no stage, the tenant is removed.
+pub fn Roster.put(edit self, name: Name, stage: Stage?) {
+  for _, edit names in @by_stage { _ = names.remove(name) }
+  if stage is some(current) {
+    _ = @by_stage.get_or_insert(current, SortedSet.new()).add(name)
+  }
+}
+
+// Returns the alphabetically first tenant at this stage.
+pub fn Roster.first(self, stage: Stage) -> Name? { (try @by_stage.get(stage)).first() }
