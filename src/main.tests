@@ -1025,3 +1025,176 @@ test "a store that can't be closed isn't reported closed, and transactions go on
     expect lines[1..] == ["t: committed as version 2"]
   })
 }
+
+test "an evacuation runs to its end when the script does" with scenarios {
+  transcript = """
+    create c west
+    > c: created in west
+    list east
+    > a: in east
+    > b: in east
+    > store east: open, 2 tenants
+    evacuate east west
+    > store east: evacuating to west, 2 tenants
+    > a: in east, copying version 0 to west, 0 records so far
+    > a: in east, west is catching up, 0 writes behind
+    > a: in west, east can be cleared
+    > a: in west
+    > b: in east, copying version 0 to west, 0 records so far
+    > b: in east, west is catching up, 0 writes behind
+    > b: in west, east can be cleared
+    > b: in west
+    > store east: closed, 0 tenants
+    """
+  with_tenants("b a", () => expect_transcript(transcript))
+}
+
+test "old transactions hold up only their own tenant's evacuation" with scenarios {
+  transcript = """
+    begin old a
+    > old: began in east at version 0
+    begin late a
+    > late: began in east at version 0
+    put old k 1
+    put late j 1
+    evacuate east west
+    > store east: evacuating to west, 2 tenants
+    > a: in east, copying version 0 to west, 0 records so far
+    wait a
+    > a: in east, west is catching up, 0 writes behind
+    > a: in west, 2 old transactions still in east
+    > b: in east, copying version 0 to west, 0 records so far
+    begin new a
+    > new: began in west at version 0
+    > b: in east, west is catching up, 0 writes behind
+    put new j 2
+    > b: in west, east can be cleared
+    > b: in west
+    commit new
+    > new: committed as version 1
+    list east
+    > a: in west, 2 old transactions still in east
+    > store east: evacuating to west, 1 tenant
+    get old j
+    > old: j is not set
+    commit late
+    > late: aborted, j was changed in west
+    commit old
+    > old: committed as version 2
+    > a: in west, east can be cleared
+    > a: in west
+    > store east: closed, 0 tenants
+    begin t a
+    > t: began in west at version 2
+    scan t
+    > t: j = 2 (version 1)
+    > t: k = 1 (version 2)
+    > t: rolled back
+    """
+  with_tenants("a b", () => expect_transcript(transcript))
+}
+
+test "an evacuation passes over a tenant whose old transactions are elsewhere" with scenarios {
+  transcript = """
+    create a north
+    > a: created in north
+    begin old a
+    > old: began in north at version 0
+    put old k 1
+    move a east
+    > a: in north, copying version 0 to east, 0 records so far
+    > a: in north, east is catching up, 0 writes behind
+    wait a
+    > a: in east, 1 old transaction still in north
+    evacuate east west
+    > store east: evacuating to west, 2 tenants
+    > b: in east, copying version 0 to west, 0 records so far
+    wait b
+    > b: in east, west is catching up, 0 writes behind
+    > b: in west, east can be cleared
+    > b: in west
+    list east
+    > a: in east, 1 old transaction still in north
+    > store east: evacuating to west, 1 tenant
+    commit old
+    > old: committed as version 1
+    > a: in east, north can be cleared
+    > a: in east
+    > a: in east, copying version 1 to west, 0 records so far
+    > a: in east, west is catching up, 0 writes behind
+    > a: in west, east can be cleared
+    > a: in west
+    > store east: closed, 0 tenants
+    """
+  with_tenants("b", () => expect_transcript(transcript))
+}
+
+test "a kill, a cancel or a pause stops an evacuation, and another carries on" with scenarios {
+  killed = """
+    evacuate east west batch=1 lag=0
+    > store east: evacuating to west, 3 tenants
+    > a: in east, copying version 1 to west, 0 records so far
+    status b
+    > b: in east
+    kill
+    """
+  carried_on = """
+    list east
+    > a: in east, copying version 1 to west, 1 record so far (paused)
+    > b: in east
+    > c: in east
+    > store east: closed, 3 tenants
+    create d east
+    > d: refused, east is closed
+    evacuate east north
+    > store east: evacuating to north, 3 tenants
+    > a: in east, copying version 1 to west, 1 record so far
+    wait a
+    > a: in east, west is catching up, 0 writes behind
+    > a: in west, east can be cleared
+    > a: in west
+    status c
+    > c: in east
+    > b: in east, copying version 0 to north, 0 records so far
+    cancel b
+    > b: in east
+    > store east: closed, 2 tenants
+    evacuate east west
+    > store east: evacuating to west, 2 tenants
+    > b: in east, copying version 0 to west, 0 records so far
+    pause b
+    > b: in east, copying version 0 to west, 0 records so far (paused)
+    > store east: closed, 2 tenants
+    evacuate east north
+    > store east: evacuating to north, 2 tenants
+    > b: in east, copying version 0 to west, 0 records so far
+    reopen east
+    > store east: open, 2 tenants
+    > b: in east, west is catching up, 0 writes behind
+    > b: in west, east can be cleared
+    """
+  with_tenants("a b c", () => {
+    expect run_script("begin t a\nput t k 1\nput t j 2\ncommit t").exit_code == 0
+    expect_transcript(killed, exit_code: 137)
+    expect_transcript(carried_on, exit_code: 1)
+  })
+}
+
+test "a tenant that can't be opened stops an evacuation, and not the script" with scenarios {
+  with_tenants("a b c", () => {
+    spoil_copy("east", "a")
+    ended = run_script("begin t b\nput t k 1\nlist east\nevacuate east west\ncommit t")
+    expect ended.exit_code == 1 and ended.stderr.contains("a can't be opened: east can't be read")
+    expect ended.stdout.lines() == [
+      "t: began in east at version 0",
+      "a: can't be opened",
+      "b: in east",
+      "c: in east",
+      "store east: open, 3 tenants",
+      "store east: evacuating to west, 3 tenants",
+      "a: can't be opened",
+      "store east: closed, 3 tenants",
+      "t: committed as version 1",
+    ]
+  })
+}

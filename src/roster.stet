@@ -30,6 +30,8 @@ pub fn Roster.new() -> Roster { Roster { by_stage: Map() } }
 
 pub fn Roster.size(self) -> Int { @by_stage.map((_, names) => names.size()).sum() }
 
+pub fn Roster.has(self, name: Name) -> Bool { @by_stage.any((_, names) => names.has(name)) }
+
 // With no stage, the tenant is removed.
 pub fn Roster.put(edit self, name: Name, stage: Stage?) {
   for _, edit names in @by_stage { _ = names.remove(name) }
@@ -40,3 +42,9 @@ pub fn Roster.put(edit self, name: Name, stage: Stage?) {
 
 // Returns the alphabetically first tenant at this stage.
 pub fn Roster.first(self, stage: Stage) -> Name? { (try @by_stage.get(stage)).first() }
+
+// Returns the tenant that an evacuation's turn should clear, move or resume.
+pub fn Roster.next(self) -> Name? {
+  if @first(:clearable) is some(name) { return name }
+  if @first(:leaving) is none { @first(:ready) } else { none }
+}

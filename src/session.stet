@@ -1,15 +1,16 @@
 // Runs a script's statements on the tenants, and prints what happens.
-part store_control
+part store_control, evacuation
 
 import io
 import system
 import tasks
+import ./pacing { Pace }
 import ./progress
 import ./recovery { OutOfReach }
 import ./replica { Replica, Seen, Unrestorable }
 import ./roles { LostCommits }
 import ./roster { Roster, Stage }
-import ./script { Control, Mistake, Operation, Statement, StoreControl }
+import ./script { Control, Mistake, MoveRequest, Operation, Statement, StoreControl }
 import ./stores { Name, Place, Root, StoreClosed, StoreError }
 import ./tenant { MoveFailed, Outcome, Refusal, Tenant }
 
@@ -18,12 +19,16 @@ const killed_exit_code: u8 = 137  // what a shell reports for SIGKILL
 // Each open tenant holds files open, so beyond this many the idle ones are closed.
 const tenants_kept_open = 32
 
+// A move can't be resumed from the copy in this store.
+type UnusableCopy { store: Name }
+
 pub unique type Session {
   root: Root,
   kept_open: Int = tenants_kept_open,
   tenants: Map<Name, Tenant> = Map(),  // those that are open
   transactions: Map<Text, Name> = Map(),  // the tenant of each that's running
   moving: Set<Name> = Set(),  // the tenants whose moves take a step after each statement
+  evacuations: Map<Name, Evacuation> = Map(),  // by store
   pub readonly has_trouble: Bool = false,
 }
   // A tenant is never closed, or opened afresh, while it has a transaction or a move that's
@@ -63,18 +68,24 @@ pub fn Session.run(edit self, statement: Statement) {
     :create(name, store) => @create(name, store)
     :begin(id, name) => @begin(id, name)
     :in_transaction(id, operation) => @operate(id, operation)
-    :on_tenant(name, control) => @control(name, control)
+    :on_tenant(name, control) => _ = @control(name, control)
     :on_store(store, control) => @control_store(store, control)
     :kill => tasks.quit(killed_exit_code)
   }
 
   @advance_all()
+  @take_turns()
 }
 
-// Rolls back the transactions that the script left running, and waits for the moves that aren't
-// paused.
+// Rolls back the transactions that the script left running, waits for the moves that aren't paused,
+// and runs each evacuation to its end.
 pub fn Session.finish(edit self) {
   for id in @transactions.keys().sorted() { @operate(id, :rollback) }
+  @wait_for_moves()
+  for store in @evacuations.keys().sorted() { @finish_evacuation(store) }
+}
+
+fn Session.wait_for_moves(edit self) {
   for name in @moving.keys() { @wait_for_switch(name) }
 }
 
@@ -86,6 +97,7 @@ fn Session.try_open(edit self, name: Name) -> Bool {
   }
 
   @tenants[name] = recovery.open_tenant(@root, name) else return false
+  @update_rosters(name)
   true
 }
 
@@ -138,7 +150,8 @@ fn Session.operate(edit self, id: Text, operation: Operation) {
   if progress.phase(customer) != earlier { @show_status(name) }
 }
 
-fn Session.control(edit self, name: Name, control: Control) {
+// Returns false if it was refused or failed.
+fn Session.control(edit self, name: Name, control: Control) -> Bool {
   // A `wait` that reports no trouble leaves no move short of its switch, and no unusable copy.
   claim if succeeds and control is :wait { @has_trouble or @is_settled(name) }
 
@@ -147,12 +160,21 @@ fn Session.control(edit self, name: Name, control: Control) {
     match failure {
       Refusal(refusal) => @report_trouble(name, "refused, {refusal.reason}")
       StoreClosed(e) => @report_trouble(name, "refused, {e}")
-      MoveFailed(e) => @report_failed_move(name, e)
+      UnusableCopy(e) => @report_trouble(name, "refused, the copy in {e.store} is unusable")
+      MoveFailed(e) => {
+        @report_failed_move(name, e)
+        if control is not :clear { @stop_evacuating_owner(name) }
+      }
       StoreError(e) => fail e
       LostCommits(e) => fail e
       Unrestorable(e) => fail e
     }
+
+    return false
   }
+
+  if control is :pause | :cancel { @stop_evacuating_owner(name) }
+  true
 }
 
 fn Session.try_control(edit self, name: Name, control: Control) {
@@ -160,7 +182,7 @@ fn Session.try_control(edit self, name: Name, control: Control) {
 
   if control is :step | :pause { @tenants[name].check_sending() }
   if control is :wait | :resume and @tenants[name].move is :stranded(place) {
-    return @report_trouble(name, "refused, the copy in {place.store} is unusable")
+    fail UnusableCopy { store: place.store }
   }
 
   // The destination may have been closed while its copy, or the owner's, couldn't be read.
@@ -230,11 +252,17 @@ fn Session.advance(edit self, name: Name) {
   }
 
   earlier = progress.phase(@tenants[name])
-  @step(name) catch MoveFailed(e) { return @report_failed_move(name, e) }
+  @step(name) catch MoveFailed(e) {
+    @report_failed_move(name, e)
+    return @stop_evacuating_owner(name)
+  }
+
   if progress.phase(@tenants[name]) != earlier { @show_status(name) }
 }
 
-fn Session.show_status(self, name: Name) {
+// Each change in a move's phase, and each pause, is shown. So evacuations learn of them here too.
+fn Session.show_status(edit self, name: Name) {
+  @update_rosters(name)
   is_paused = @tenants[name].move is :sending(_) and not @moving.has(name)
   say(name, progress.describe(@tenants[name]) + if is_paused { " (paused)" } else { "" })
 }

@@ -6,7 +6,7 @@ fn Session.control_store(edit self, store: Name, control: StoreControl) {
     if not @root.has_store(store) { fail Mistake { message: "there's no store {store}" } }
     match control {
       :list => @list(store)
-      :evacuate(to, _) => @evacuate(store, to)
+      :evacuate(to, pace) => @evacuate(store, to, pace)
       :reopen => @reopen(store)
     }
   } catch failure {
@@ -22,18 +22,24 @@ fn Session.control_store(edit self, store: Name, control: StoreControl) {
 }
 
 fn Session.list(edit self, store: Name) {
-  state = if @root.is_closed(store) { "closed" } else { "open" }
+  state = match @evacuations.get(store) {
+    some(evacuation) => "evacuating to {evacuation.to}"
+    none => if @root.is_closed(store) { "closed" } else { "open" }
+  }
+
   say_store(store, state, @survey(store, is_listing: true))
 }
 
-fn Session.evacuate(edit self, store: Name, to: Name) {
+fn Session.evacuate(edit self, store: Name, to: Name, pace: Pace) {
   tenants = @survey(store)
   if @refusal_to_evacuate(store, to, tenants) is some(reason) {
     return @report_trouble("store {store}", "refused, {reason}")
   }
 
   @root.close(store)
-  say_store(store, "closed", tenants)
+  @evacuations[store] = Evacuation { to, pace, tenants }
+  if tenants.size() == 0 { return @stop_evacuation(store) }
+  say_store(store, "evacuating to {to}", tenants)
 }
 
 fn Session.refusal_to_evacuate(self, store: Name, to: Name, tenants: Roster) -> Text? {
@@ -44,6 +50,9 @@ fn Session.refusal_to_evacuate(self, store: Name, to: Name, tenants: Roster) -> 
 
 fn Session.reopen(edit self, store: Name) {
   tenants = @survey(store)
+
+  // This comes first, as the store may be open even after a failure.
+  @evacuations.swap_remove(store)
   @root.reopen(store)
   say_store(store, "open", tenants)
 }
