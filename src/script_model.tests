@@ -10,12 +10,15 @@ pub type Batch = Int where 1 <= it <= 3
 
 pub type Action = get(Setting) | scan | put(Setting, Small) | delete(Setting) | commit | rollback
 pub type Order = step | wait | pause | resume | cancel | clear | status
+pub type StoreOrder = list | evacuate(Plan) | reopen
+pub data Plan { to: Store, batch: Batch, lag: Small }
 
 pub type Line =
   | act(Client, Action)
   | begin(Client, Customer)
   | move(Customer, to: Store, batch: Batch, lag: Small, is_paused: Bool)
   | order(Customer, Order)
+  | on_store(Store, StoreOrder)
 
 pub fn Line.as_script(self) -> Text {
   match self {
@@ -29,6 +32,10 @@ pub fn Line.as_script(self) -> Text {
     :move(customer, to, batch, lag, is_paused) =>
       "move {customer} {to} batch={batch} lag={lag} {if is_paused { "paused" } else { "" }}"
     :order(customer, order) => "{order} {customer}"
+    :on_store(store, :list) => "list {store}"
+    :on_store(store, :evacuate(plan)) =>
+      "evacuate {store} {plan.to} batch={plan.batch} lag={plan.lag}"
+    :on_store(store, :reopen) => "reopen {store}"
   }
 }
 
@@ -66,6 +73,9 @@ pub type Model {
   tenants: Map<Customer, Tenant>,
   running: Map<Client, Transaction> = Map(),
   moving: List<Customer> = [],
+  folders: Set<Store> = Set.of([Store.east]),
+  closed: Set<Store> = Set(),
+  evacuating: Map<Store, Plan> = Map(),
   printed: Text = "",
   pub readonly has_refused: Bool = false,
 }
@@ -75,6 +85,8 @@ pub fn Model.new() -> Model {
 }
 
 pub fn Model.is_running(self, client: Client) -> Bool { @running.has(client) }
+
+pub fn Model.has_folder(self, store: Store) -> Bool { @folders.has(store) }
 
 // Returns what's printed.
 pub fn Model.run(edit self, line: Line) -> Text {
@@ -86,10 +98,16 @@ pub fn Model.run(edit self, line: Line) -> Text {
       @say("{client}: began in {tenant.store} at version {tenant.version}")
     }
     :move(customer, to, batch, lag, is_paused) => @start_move(customer, to, batch, lag, is_paused)
-    :order(customer, order) => @obey(customer, order)
+    :order(customer, order) => {
+      is_undoing = order is :pause | :cancel and @stage(customer) is :sending
+      @obey(customer, order)
+      if is_undoing { @stop_evacuating(@tenants[customer].store) }
+    }
+    :on_store(store, order) => @obey_for_store(store, order)
   }
 
   for customer in copy @moving { @advance(customer) }
+  for store in @evacuated_stores() { @take_turn(store) }
   replace(edit @printed, "")
 }
 
@@ -100,11 +118,20 @@ pub fn Model.finish(edit self) -> Text {
   }
 
   while @moving.first() is some(customer) { @advance(customer) }
+  for store in @evacuated_stores() {
+    while @evacuating.has(store) {
+      for customer in copy @moving { @advance(customer) }
+      @take_turn(store)
+    }
+  }
+
   replace(edit @printed, "")
 }
 
 // Every commit and every step of a move outlasts a run, however that ends.
-pub fn Model.restart(edit self) { self = Model { tenants: @tenants } }
+pub fn Model.restart(edit self) {
+  self = Model { tenants: @tenants, folders: @folders, closed: @closed }
+}
 
 fn Model.say(edit self, line: Str) { @printed += "{line}\n" }
 
@@ -178,7 +205,9 @@ fn Model.start_move(
   }
 
   if to == tenant.store { return @refuse(customer, "it's already in that store") }
+  if @closed.has(to) { return @refuse(customer, "{to} is closed") }
 
+  @folders.add(to)
   @tenants[customer].transfer = Transfer {
     to,
     batch,
@@ -297,4 +326,71 @@ fn Transfer.describe(self) -> Text {
       "copying version {@version} to {@to}, {count.with_noun("record", "records")} so far"
     none => "{@to} is catching up, {@backlog.sum().with_noun("write", "writes")} behind"
   }
+}
+
+fn Model.customers_in(self, store: Store) -> List<Customer> {
+  Customer.all.filter(customer => {
+    tenant = @tenants[customer]
+    tenant.store == store or tenant.source == store or tenant.transfer?.to == store
+  })
+}
+
+fn Model.obey_for_store(edit self, store: Store, order: StoreOrder) {
+  match order {
+    :list => for customer in @customers_in(store) { @say_status(customer) }
+    :evacuate(plan) => {
+      if @obstacle(store, plan.to) is some(reason) {
+        @has_refused = true
+        return @say("store {store}: refused, {reason}")
+      }
+
+      @closed.add(store)
+      @evacuating[store] = plan
+      if @customers_in(store).is_empty() { @evacuating.swap_remove(store) }
+    }
+    :reopen => {
+      @closed.swap_remove(store)
+      @evacuating.swap_remove(store)
+    }
+  }
+
+  @say_store(store)
+}
+
+fn Model.obstacle(self, store: Store, to: Store) -> Text? {
+  if to == store { return "it's the same store" }
+  if @closed.has(to) { return "{to} is closed" }
+  arriving = try Customer.all.first_where(customer => @tenants[customer].transfer?.to == store)
+  "{arriving} is moving in"
+}
+
+fn Model.evacuated_stores(self) -> List<Store> { @evacuating.keys().sorted_by(store => store.name) }
+
+fn Model.take_turn(edit self, store: Store) {
+  plan = @evacuating[store]
+  owned = Customer.all.filter(customer => @tenants[customer].store == store)
+  movable = owned.filter(customer => @stage(customer) is not :source_in_use)
+  clearable = @customers_in(store).filter(customer => @stage(customer) is :source_free)
+  if clearable.first() is some(customer) {
+    @obey(customer, :clear)
+  } else if not owned.any(other => @moving.has(other)) and movable.first() is some(customer) {
+    if @stage(customer) is :sending {
+      @obey(customer, :resume)
+    } else {
+      @start_move(customer, plan.to, plan.batch, plan.lag, is_paused: false)
+      if @closed.has(plan.to) { @stop_evacuating(store) }
+    }
+  }
+
+  if @customers_in(store).is_empty() { @stop_evacuating(store) }
+}
+
+fn Model.stop_evacuating(edit self, store: Store) {
+  if @evacuating.swap_remove(store) is not none { @say_store(store) }
+}
+
+fn Model.say_store(edit self, store: Store) {
+  var state = if @closed.has(store) { Text("closed") } else { Text("open") }
+  if @evacuating.get(store) is some(plan) { state = "evacuating to {plan.to}" }
+  @say("store {store}: {state}, {@customers_in(store).size.with_noun("tenant", "tenants")}")
 }

@@ -3,7 +3,7 @@
 import io
 import random
 import system { FakeDisk, FakeStdout, Stdout }
-import ./script_model { Action, Client, Customer, Line, Model, Order, Setting, Store }
+import ./script_model { Action, Client, Customer, Line, Model, Order, Plan, Setting, Store }
 
 with Fs, Disk, FileInfo, FileControl = FakeDisk.new(), Stdout, Console = FakeStdout.new()
 
@@ -39,6 +39,11 @@ fn compare_line(edit session: Session, edit model: Model, line: Line) {
   }
 
   statement = line.as_script()
+  if line is :on_store(store, _) and not model.has_folder(store) {
+    expect session.run_line(statement) fails Mistake { .. }
+    return
+  }
+
   expect (statement, session.run_line(statement)) == (statement, model.run(line))
   expect session.has_trouble == model.has_refused
 }
@@ -105,6 +110,26 @@ fn draw_event(edit rng: random.Rng) -> Event {
 test "a session matches the model through many moves" {
   var rng = random.new(each(0..20))
   compare(List.filled_by(600, _ => draw_event(edit rng)), each(Limits.all))
+}
+
+fn draw_store_event(edit rng: random.Rng) -> Event {
+  store = Store.all[rng.below(3)]
+  plan = Plan { to: Store.all[rng.below(3)], batch: 1 + rng.below(3), lag: rng.below(3) }
+  :line(match rng.below(10) {
+    0 => :on_store(store, :list)
+    1..=5 => :on_store(store, :evacuate(plan))
+    else => :on_store(store, :reopen)
+  })
+}
+
+test "a session matches the model through many evacuations" {
+  var rng = random.new(each(0..20))
+  one_in = each(3, 8)
+  events = List.filled_by(400, _ => {
+    if rng.below(one_in) == 0 { draw_store_event(edit rng) } else { draw_event(edit rng) }
+  })
+
+  compare(events, each(Limits.all))
 }
 
 test "idle tenants are closed, so that their files can't run out" {
