@@ -1198,3 +1198,110 @@ test "a tenant that can't be opened stops an evacuation, and not the script" wit
     ]
   })
 }
+
+test "a move out that fails stops the evacuation, and not the script" with scenarios {
+  after = "{each("put t b 2", "step acme", "wait acme")}\ncommit t"
+  with_records(() => {
+    (exit_code, lines) = run_with_failure("begin t acme\nput t a 2\nevacuate east west", 0, after)
+    expect exit_code == 1 and lines[0].starts_with("acme: store west failed, ")
+    expect lines[1..] == [
+      "acme: in east, the copy in west is unusable and can be cleared",
+      "store east: closed, 1 tenant",
+      "t: committed as version 2",
+    ]
+  })
+}
+
+test "a turn that fails stops the evacuation" with scenarios {
+  with_records(() => {
+    before = "begin t acme\nevacuate east west\nwait acme"
+    (exit_code, lines) = run_with_failure(before, 0, "rollback t")
+    expect exit_code == 1 and lines[2].starts_with("acme: store east failed, ")
+    expect lines[3..] == [
+      "acme: in west, the copy in east is unusable and can be cleared",
+      "store east: closed, 1 tenant",
+    ]
+  })
+}
+
+test "an evacuation goes as far as a tenant that it can't open or move" with scenarios {
+  (spoiled, report) = each(
+    ("east", "b: can't be opened"),
+    ("north", "b: refused, its last move has to be cleared or canceled first"),
+  )
+  with_tenants("a b c", () => {
+    spoil_copy(spoiled, "b")
+    ended = run_script("evacuate east west")
+    expect ended.exit_code == 1 and has_log(spoiled, "b")
+    expect ended.stdout.ends_with("a: in west\n{report}\nstore east: closed, 2 tenants\n")
+  })
+}
+
+test "an evacuation leaves an unusable copy for the script to clear" with scenarios {
+  (order, ending) = each(
+    ("", "store east: closed, 1 tenant"),
+    ("clear a", "a: in west\nstore east: closed, 0 tenants"),
+  )
+  with_tenants("a", () => {
+    expect run_script("move a west").exit_code == 0
+    spoil_copy("east", "a")
+    ended = run_script("evacuate east west\n{order}")
+    expect ended.exit_code == 0
+    expect ended.stdout == "store east: evacuating to west, 1 tenant\n{ending}\n"
+  })
+}
+
+test "an evacuation keeps a source whose destination's files are lost" with scenarios {
+  with_records(() => {
+    process = start_command("data")
+    process.type_text("begin t acme\nevacuate east west\nwait acme\n")
+    wait(1s)
+    kept = log_in("east")
+    remove_by_hand("data/west/acme.handover")
+    process.close_input()
+    expect process.wait_for_exit(10s) == 3 and log_in("east") == kept
+    expect process.stderr()
+      .contains("acme keeps its other copy, since the files of its owner, west,")
+  })
+}
+
+test "a tenant whose folder vanishes isn't taken as evacuated" with scenarios {
+  others = List.filled_by(40, number => "create tenant{number} north").join("\n")
+  puts = List.filled_by(50, number => "put t key{number} 1").join("\n")
+  with_tenants("a b", () => {
+    // While a is copied, the others push b out of memory.
+    process = start_command("data")
+    process.type_text("begin t a\n{puts}\ncommit t\nevacuate east west batch=1\n{others}\n")
+    wait(1s)
+    remove_by_hand("data/east/b.handover")
+    process.close_input()
+    expect process.wait_for_exit(10s) == 1
+    expect process.stdout().ends_with("b: can't be opened\nstore east: closed, 1 tenant\n")
+  })
+}
+
+test "whatever fails in an evacuation, the store stays closed and no commit is lost"
+    with scenarios {
+  set_time_limit(120s)
+  script = "begin t acme\nput t a 2\nevacuate east west batch=2\nwait acme\ncommit t"
+  with_records(() => {
+    expect run_script("create beta east").exit_code == 0
+    printed = simulate(() => run_script(script)).stdout
+    expect not printed.contains("aborted")
+
+    // A store may also be reported closed by the next run, though the killed one never synced that.
+    is_closed = run_script("list east").stdout.contains("store east: closed")
+    expect is_closed or not printed.contains("store east: evacuating")
+    power_loss()
+    if is_closed { expect_closed("east") }
+
+    carried_on = run_script("evacuate east west")
+    expect carried_on.exit_code == 0 and carried_on.stdout.ends_with("closed, 0 tenants\n")
+    expect not has_log("east", "acme") and not has_log("east", "beta")
+    expect_transcript("list west\n> acme: in west\n> beta: in west\n> store west: open, 2 tenants")
+
+    records = saved_records()
+    expect records == "a = 2 (version 2), b = 1 (version 1), c = 1 (version 1)"
+      or (records == busy_move_records(1) and not printed.contains("committed"))
+  })
+}

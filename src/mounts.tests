@@ -23,6 +23,7 @@ type Step =
   | commit(Customer)
   | move(Customer, Store)
   | order(Customer, Order)
+  | evacuate(Store, to: Store)
 
 type World {
   session: Session? = none,
@@ -82,6 +83,7 @@ fn World.take_step(edit self, step: Step) {
       _ = @run("move {customer} {store} paused")
     }
     :order(customer, order) => if @commits.has(customer) { @obey(customer, order) }
+    :evacuate(store, to) => if @used.has(store) { @evacuate(store, to) }
   }
 }
 
@@ -117,6 +119,19 @@ fn World.obey(edit self, customer: Customer, order: Order) {
     some(store) => expect printed == ["refused, the copy in {store} is unusable"]
     none => expect not printed.any(line => line.starts_with("refused"))
   }
+}
+
+// Runs an evacuation to the script's end, and then opens the store for the other steps.
+fn World.evacuate(edit self, store: Store, to: Store) {
+  _ = @run("evacuate {store} {to}")
+  var running = @session.take() else Session(Root { path: "data" })
+  running.finish() catch _ { expect not @away.is_empty() }
+  if Stdout.out.contains("closed, 0 tenants") {
+    expect not @away.has(store) and not has_copy(store)
+  }
+
+  _ = take running
+  _ = @run("reopen {store}")
 }
 
 fn remove_hidden(folder: Path) {
@@ -183,4 +198,12 @@ fn draw_step(edit rng: random.Rng) -> Step {
 test "no disk that's unmounted for a while costs a tenant anything, through many moves" {
   var rng = random.new(each(0..20))
   check(List.filled_by(200, _ => draw_step(edit rng)))
+}
+
+test "no disk that's unmounted for a while costs a tenant anything, through many evacuations" {
+  var rng = random.new(each(0..20))
+  check(List.filled_by(100, _ => {
+    if rng.below(6) > 0 { return draw_step(edit rng) }
+    :evacuate(Store.all[rng.below(3)], Store.all[rng.below(3)])
+  }))
 }
