@@ -31,6 +31,9 @@ fn Session.list(edit self, store: Name) {
 }
 
 fn Session.evacuate(edit self, store: Name, to: Name, pace: Pace) {
+  // The store isn't reported as closed or evacuating until that has been saved.
+  claim before say_store(_) { Root.close(_, store) returned _ }
+
   tenants = @survey(store)
   if @refusal_to_evacuate(store, to, tenants) is some(reason) {
     return @report_trouble("store {store}", "refused, {reason}")
