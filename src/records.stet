@@ -1,5 +1,5 @@
 // A tenant's records in memory, readable at any snapshot from `horizon` to `latest()`.
-import sorted { SortedMap }
+import sorted { Iter, SortedMap }
 import ./history { History, Record, Version, is_written }
 
 // The new value of each record that a transaction wrote, or none where it deleted one.
@@ -225,6 +225,68 @@ pub fn Records.is_matched_by(self, other: Records, snapshot: Version, through: T
 
   entries = if through is some(last) { @by_key.iter().at_most(last) } else { @by_key.iter() }
   entries.all((key, changes) => changes.at(snapshot) == other.get(key, snapshot))
+}
+
+// Compares a whole snapshot in one pass, which is much faster than looking up each key.
+pub fn Records.has_same_snapshot(self, other: Records, snapshot: Version) -> Bool {
+  claim if result {
+    every key: Text { @get(key, snapshot) == other.get(key, snapshot) }
+  }
+
+  var ours = @by_key.iter(), theirs = other.by_key.iter()
+  loop {
+    invariant is_part_of(ours, @by_key) and is_part_of(theirs, other.by_key)
+    invariant every key: Text {
+      @get(key, snapshot) == other.get(key, snapshot)
+        or ((@get(key, snapshot) is none or is_left(ours, key))
+          and (other.get(key, snapshot) is none or is_left(theirs, key)))
+    }
+
+    found = next_record(edit ours, snapshot)
+    if found != next_record(edit theirs, snapshot) { return false }
+    if found is none { return true }
+  }
+}
+
+spec fn is_part_of(rest: Iter<Text, History>, by_key: Histories) -> Bool {
+  rest.is_valid()
+    and not rest.is_reversed()
+    and every left in rest.entries() { by_key.get(left.key) == left.value }
+}
+
+spec fn is_left(rest: Iter<Text, History>, key: Text) -> Bool {
+  any left in rest.entries() { left.key == key }
+}
+
+// Skips the keys that have no record in this snapshot.
+fn next_record(edit rest: Iter<Text, History>, snapshot: Version) -> (Text, Record)? {
+  claim every by_key: Histories {
+    if is_part_of(old rest, by_key) {
+      is_part_of(rest, by_key)
+        and (if result is some((key, record)) { record_at(by_key, key, snapshot) == record })
+        and every key: Text {
+          if is_left(old rest, key) and record_at(by_key, key, snapshot) is not none {
+            result is some(found) and (found.0 == key or is_left(rest, key))
+          }
+        }
+    }
+  }
+
+  while rest.next() is some(entry) {
+    invariant every by_key: Histories {
+      if is_part_of(old rest, by_key) {
+        is_part_of(rest, by_key) and every key: Text {
+          if is_left(old rest, key) {
+            is_left(rest, key) or record_at(by_key, key, snapshot) is none
+          }
+        }
+      }
+    }
+
+    if entry.value.at(snapshot) is some(record) { return (entry.key, record) }
+  }
+
+  none
 }
 
 // Makes the source's next `count` commits.

@@ -54,3 +54,30 @@ test "a deleted record takes no memory once no snapshot can see it" {
   records.forget_before(2)
   expect records.last_key() is none
 }
+
+// Each change is a commit that sets a record, or deletes it.
+fn records_after(changes: [(Bool, Bool)]) -> Records {
+  var records = Records(0)
+  for (key, is_set) in changes {
+    var writes = Writes()
+    writes["{key}"] = if is_set { "set" } else { none }
+    records.commit(writes)
+  }
+
+  records
+}
+
+test "two snapshots are the same exactly when their records are, whatever was forgotten" (
+  common: List<(Bool, Bool)>,
+  our_last: (Bool, Bool),
+  their_last: (Bool, Bool),
+) {
+  ours = records_after(common + [our_last])
+  var theirs = records_after(common + [their_last])
+  latest = ours.latest()
+  if each(false, true) { theirs.forget_before(latest) }
+
+  is_same = ours.page(latest, none, 9) == theirs.page(latest, none, 9)
+  expect ours.has_same_snapshot(theirs, latest) == is_same
+  expect theirs.has_same_snapshot(ours, latest) == is_same
+}

@@ -80,9 +80,9 @@ pub fn Replica.check_restorable(self) {
     fail @unrestorable("they're at version {found.latest()}, and not {@latest()}")
   }
 
-  has_same_records = found.is_matched_by(@records, @latest(), through: none)
-    and @records.is_matched_by(found, @latest(), through: none)
-  if not has_same_records { fail @unrestorable("they hold different records") }
+  if not found.has_same_snapshot(@records, @latest()) {
+    fail @unrestorable("they hold different records")
+  }
 }
 
 fn Replica.unrestorable(self, reason: Str) -> Unrestorable {
