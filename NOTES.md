@@ -1,7 +1,7 @@
 # Notes
 
 ## Open questions
-- **Should an evacuation clear an unusable copy?** Here it only clears sources, since nobody knows what an unusable copy holds. If STORE owns that tenant, its `move` is refused and the evacuation stops. If STORE only has the unusable copy, the evacuation waits for you to `clear` it, and at the script's end it stops and prints the store's line, with no effect on the exit code.
+- **Should `cancel` be refused once the destination has been used?** The ticket doesn't say what becomes of commits made since the switch, or of transactions running at the destination. Here `cancel` brings both back to the source, which keeps rules 1 to 5.
 
 ## Rules that must always hold
 1. Two overlapping transactions that write the same record never both commit, even from different stores.
@@ -16,6 +16,9 @@
 10. An evacuation alone never aborts a transaction, changes what one sees or loses a commit.
 11. Once a store is reported closed or evacuating, it gains no tenant until it's reopened or given up, even after a kill.
 12. No copy is cleared or canceled while the owner's files couldn't restore the tenant.
+13. Once `cancel` has reported a tenant back in its source, later runs find it there until it's moved again.
+14. A refused `cancel` changes nothing.
+15. An evacuation never clears an unusable copy.
 
 ## Other rules
 - Transactions have snapshot isolation, so only writes conflict. Deleting a record that isn't set counts as a write.
@@ -29,7 +32,9 @@
 - When a script ends, its running transactions are rolled back, and moves that aren't paused run to their switch.
 - A mistake stops the script, so that it can't commit part of what was meant. A refusal doesn't.
 - A tenant has one move at a time, and its source is only cleared on request or by an evacuation, which has to come before the next move.
-- A move can't be canceled after its switch. Clear the source and move back.
+- After the switch, `cancel` is refused if the source's store has gone away or its files were damaged during the run, or if its records disagree with the owner's, as they may after a restore.
+- After the switch, `cancel` fails if the destination's store is away, or if the source can't save the later commits and read them back. The tenant and its transactions stay where they are, and any evacuation goes on. If those commits were saved, another `cancel` is refused until the destination's transactions that began before them have ended.
+- Once a move is canceled, a conflict with a commit that was made at its destination names the source.
 - After a kill, a move that had saved nothing yet is canceled.
 - A commit that's larger than the batch is sent whole, in one step.
 - `resume` and `wait` just print the status if no move is under way, or it has switched.
@@ -45,4 +50,5 @@
 - A move whose copy was unusable, or whose tenant couldn't be opened, doesn't keep its destination from closing. If it later turns out to be paused, `step`, `wait` and `resume` are refused while that store is closed.
 - An evacuation comes to a tenant that can't be opened when it would be the next to move. The store's line counts it.
 - A `pause` or `cancel` that's refused doesn't stop an evacuation, and nor does `move … paused`, or a `clear` of yours that fails. A `cancel` of an unusable copy stops the evacuation of the owner's store.
+- If STORE owns a tenant that has an unusable copy elsewhere, the evacuation's `move` is refused, and it stops.
 - If closing or reopening a store can't be saved, the statement prints `store east: failed, ` and the reason, and counts as a refusal. The store may then be open or closed.
