@@ -31,18 +31,24 @@ fn Session.attend_to_next(edit self, store: Name) -> Bool {
     }
 
     // Its files may have changed while it was closed, and then another tenant may come first.
-    exists = @try_open(name) catch failure {
-      @report_unopened(name, "{failure}")
-      return false
-    }
-
-    if not exists {
-      @report_unopened(name, "{name} can't be opened: its folder in {store} is gone")
-      return false
-    }
+    if not @open_or_report(store, name) { return false }
   }
 
   true
+}
+
+// Returns false if this tenant of the store couldn't be opened.
+fn Session.open_or_report(edit self, store: Name, name: Name) -> Bool {
+  exists = @try_open(name) catch failure {
+    @report_unopened(name, "{failure}")
+    return false
+  }
+
+  if not exists {
+    @report_unopened(name, "{name} can't be opened: its folder in {store} is gone")
+  }
+
+  exists
 }
 
 fn Session.next_to_evacuate(self, store: Name) -> Name? {
@@ -54,6 +60,15 @@ fn Session.finish_evacuation(edit self, store: Name) {
   while @next_to_evacuate(store) is not none {
     @take_turn(store)
     @wait_for_moves()
+  }
+
+  // Only unusable copies can be left, and an exit code of 0 would suggest that the store is empty.
+  left = @evacuations.get(store)?.tenants.names() else return
+  for name in left {
+    if @open_or_report(store, name) and @tenants[name].has_copy_in(store) {
+      @has_trouble = true
+      @show_status(name)
+    }
   }
 
   @stop_evacuation(store)

@@ -1237,17 +1237,63 @@ test "an evacuation goes as far as a tenant that it can't open or move" with sce
   })
 }
 
+const unusable_in_east = "in west, the copy in east is unusable and can be cleared"
+
 test "an evacuation leaves an unusable copy for the script to clear" with scenarios {
-  (order, ending) = each(
-    ("", "store east: closed, 1 tenant"),
-    ("clear a", "a: in west\nstore east: closed, 0 tenants"),
+  (order, ending, exit_code) = each(
+    ("", "a: {unusable_in_east}\nstore east: closed, 1 tenant", 1),
+    ("clear a", "a: in west\nstore east: closed, 0 tenants", 0),
   )
   with_tenants("a", () => {
     expect run_script("move a west").exit_code == 0
     spoil_copy("east", "a")
     ended = run_script("evacuate east west\n{order}")
-    expect ended.exit_code == 0
+    expect ended.exit_code == exit_code
     expect ended.stdout == "store east: evacuating to west, 1 tenant\n{ending}\n"
+  })
+}
+
+test "an evacuation ends by showing the unusable copies that weren't canceled" with scenarios {
+  with_tenants("a b c d", () => {
+    for name in ["a", "b", "d"] {
+      expect run_script("move {name} west").exit_code == 0
+      spoil_copy("east", name)
+    }
+
+    ended = run_script("cancel b\nevacuate east west")
+    expect ended.exit_code == 1 and has_log("east", "a") and not has_log("east", "b")
+    expect ended.stdout.lines() == [
+      "b: in west",
+      "store east: evacuating to west, 3 tenants",
+      "c: in east, copying version 0 to west, 0 records so far",
+      "c: in east, west is catching up, 0 writes behind",
+      "c: in west, east can be cleared",
+      "c: in west",
+      "a: {unusable_in_east}",
+      "d: {unusable_in_east}",
+      "store east: closed, 2 tenants",
+    ]
+  })
+}
+
+test "an evacuation shows a copy that's left as it is now, if its tenant was closed"
+    with scenarios {
+  others = List.filled_by(40, number => "create tenant{number} north").join("\n")
+  (removed, ending, exit_code) = each(
+    ("north", "a: {unusable_in_east}\nstore east: closed, 1 tenant", 1),
+    ("west", "a: can't be opened\nstore east: closed, 1 tenant", 1),
+    ("east", "store east: closed, 0 tenants", 0),
+  )
+  with_tenants("a", () => {
+    expect run_script("move a west").exit_code == 0
+    spoil_copy("east", "a")
+    process = start_command("data")
+    process.type_text("evacuate east west\n{others}\n")
+    wait(1s)
+    remove_by_hand("data/{removed}/a.handover")
+    process.close_input()
+    expect process.wait_for_exit(10s) == exit_code
+    expect process.stdout().ends_with("tenant39: created in north\n{ending}\n")
   })
 }
 

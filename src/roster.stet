@@ -32,6 +32,11 @@ pub fn Roster.size(self) -> Int { @by_stage.map((_, names) => names.size()).sum(
 
 pub fn Roster.has(self, name: Name) -> Bool { @by_stage.any((_, names) => names.has(name)) }
 
+// Returns every tenant, in alphabetical order.
+pub fn Roster.names(self) -> List<Name> {
+  @by_stage.values().flat_map(names => names.keys()).sorted()
+}
+
 // With no stage, the tenant is removed.
 pub fn Roster.put(edit self, name: Name, stage: Stage?) {
   for _, edit names in @by_stage { _ = names.remove(name) }
