@@ -6,7 +6,7 @@ import ./journal
 import ./replica { Replica }
 import ./roles
 import ./stores { Name, Place, Root }
-import ./tenant { Move, Tenant }
+import ./tenant { Move, MoveFailed, Tenant }
 import ./transfer
 
 // The stores are in a state that no kill can cause, as when one was lost or restored by hand.
@@ -48,7 +48,20 @@ pub fn open_tenant(root: Root, name: Name) -> Tenant? {
     fail OutOfReach { tenant: name, store: first.store }
   }
 
-  recover(name, copies, unreadable)
+  var recovered = recover(name, copies, unreadable)
+  finish_cancel(name, edit recovered)
+  recovered
+}
+
+// Otherwise the canceled copy would look like a source, to which the tenant could go back.
+fn finish_cancel(name: Name, edit recovered: Tenant) {
+  if recovered.move is :draining(other) and other.role() is :canceled(_) {
+    recovered.clear() catch MoveFailed(MoveFailed { cause }) {
+      Log.line(
+        "handover: can't remove {name} in {cause.store}: {system.unquoted_line(cause.reason)}"
+      )
+    }
+  }
 }
 
 // Opening a log may change its files, so a loss is first looked for just by reading. That also
@@ -131,7 +144,7 @@ fn open_copy(place: Place) -> Replica? {
 fn interrupted_move(owner: Replica, take other: Replica) -> Move {
   proved require other.latest() <= owner.latest()
 
-  if other.role() is :retired(_) { return :draining(other) }
+  if other.role() is :retired(_) | :canceled(_) { return :draining(other) }
 
   // If the destination was away for a while, the source may have forgotten commits that it lacks.
   can_resume = other.role().source() == owner.store()

@@ -39,6 +39,38 @@ test "a copy that's incomplete, or wasn't chosen, is never made the owner" {
   expect open_acme() fails Inconsistent { .. }
 }
 
+test "a cancel that was half made is completed" {
+  leave_copy("east", each(Role.retired("west"), :owner))
+  leave_copy("west", :canceled("east"))
+  expect open_acme().move is :idle and not place("west").exists()
+  expect Replica.open(place("east")).role() == :owner
+}
+
+test "a canceled copy is kept unless its source is there, with every commit" {
+  leave_copy("west", :canceled("east"))
+  match each(0..5) {
+    0 => leave_copy("east", :retired("west"), latest: 4)
+    1 => leave_copy("north", :retired("west"))
+    2 => leave_copy("east", :copying(Plan { ..from_east, from: "west" }))
+    3 => {}
+    else => {
+      leave_copy("east", :owner, latest: 4)
+      expect open_acme() fails LostCommits { .. }
+      io.remove_tree("data/east")
+    }
+  }
+
+  expect open_acme() fails Inconsistent { .. }
+  expect place("west").exists()
+}
+
+test "a canceled copy that can't be removed doesn't stop the owner" {
+  leave_copy("east", :owner)
+  leave_copy("west", :canceled("east"))
+  Fs.denied = ["data/west/.trash.handover"]
+  expect open_acme().move is :stranded(stranded) and stranded.store == "west"
+}
+
 test "two owners are refused" {
   leave_copy("east", :owner)
   leave_copy("west", :owner)

@@ -8,11 +8,12 @@ import ./history { Version }
 pub data Plan { from: Name, pace: Pace }
 
 pub type Role =
-  | blank              // Its folder was made, but nothing has been saved there.
-  | copying(Plan)      // It's receiving the snapshot.
-  | catching_up(Plan)  // It has the whole snapshot, and is receiving later commits.
-  | owner              // It accepts new transactions.
-  | retired(to: Name)  // It has handed the tenant over, and only finishes old transactions.
+  | blank               // Its folder was made, but nothing has been saved there.
+  | copying(Plan)       // It's receiving the snapshot.
+  | catching_up(Plan)   // It has the whole snapshot, and is receiving later commits.
+  | owner               // It accepts new transactions.
+  | retired(to: Name)   // It has handed the tenant over, and only finishes old transactions.
+  | canceled(to: Name)  // It has handed the tenant back to its source, and is to be removed.
 
 // Returns the store that a destination is receiving from.
 pub fn Role.source(self) -> Name? {
@@ -24,13 +25,16 @@ pub data Standing { store: Name, role: Role, latest: Version }
 
 // Returns the position of the copy that should accept new transactions, if there's exactly one.
 pub fn find_owner(copies: [Standing]) -> Int? {
-  // It never makes a second owner, and only promotes a copy that has every commit of a retired one.
+  // It never makes a second owner, and only promotes a copy that has every commit of the last.
   claim if result is some(chosen) {
     0 <= chosen < copies.size
       and (every index, other in copies { index == chosen or other.role is not :owner })
       and (copies[chosen].role is :owner
         or (copies[chosen].role is :catching_up(_) and any source in copies {
           source.role is :retired(_) and source.latest == copies[chosen].latest
+        })
+        or (copies[chosen].role is :retired(_) and any destination in copies {
+          destination.role is :canceled(_) and destination.latest == copies[chosen].latest
         }))
   }
 
@@ -40,7 +44,8 @@ pub fn find_owner(copies: [Standing]) -> Int? {
 }
 
 fn is_entitled(candidate: Standing, copies: [Standing]) -> Bool {
-  candidate.role is :owner or copies.any(source => is_half_switched(source, candidate))
+  candidate.role is :owner
+    or copies.any(other => is_half_switched(other, candidate) or is_half_canceled(other, candidate))
 }
 
 // The source has given the tenant up, and the destination hasn't yet saved that it took over.
@@ -49,6 +54,13 @@ fn is_half_switched(source: Standing, destination: Standing) -> Bool {
     and destination.role is :catching_up(plan)
     and plan.from == source.store
     and destination.latest == source.latest
+}
+
+// The destination has given the tenant back, and the source hasn't yet saved that it took over.
+fn is_half_canceled(destination: Standing, source: Standing) -> Bool {
+  destination.role == :canceled(source.store)
+    and source.role is :retired(_)
+    and source.latest == destination.latest
 }
 
 // Another copy has commits that the owner lacks, as when the owner's store was restored.
@@ -72,7 +84,9 @@ pub fn check_not_behind(tenant: Name, owner: Standing, copies: [Standing]) {
 // These are all the states in which a kill can leave a move's two stores.
 pub spec fn is_stage_of_move(owner: Standing, other: Standing) -> Bool {
   is_half_switched(other, owner)
-    or (owner.role is :owner and (other.role.source() == owner.store or other.role is :retired(_)))
+    or is_half_canceled(other, owner)
+    or (owner.role is :owner
+      and (other.role.source() == owner.store or other.role is :retired(_) | :canceled(_)))
 }
 
 // From each of them, recovery chooses the right store, in whichever order it finds the two.

@@ -11,7 +11,7 @@ pub spec fn fits(owner: Replica, move: Move) -> Bool {
         and owner.records.horizon <= destination.latest() <= owner.latest()
     }
     :draining(source) => {
-      source.role() is :retired(_)
+      source.role() is :retired(_) | :canceled(_)
         and source.latest() <= owner.latest()
         and (source.running.is_empty() or owner.records.horizon <= source.latest())
         and every id, _ in source.running { not owner.running.has(id) }
