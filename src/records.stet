@@ -289,6 +289,34 @@ fn next_record(edit rest: Iter<Text, History>, snapshot: Version) -> (Text, Reco
   none
 }
 
+// Returns the commits that bring an earlier copy as far as the horizon, or none if the copy
+// disagrees with these records. The real ones are forgotten, so each has just the writes that
+// lasted, and the last has the deletions. The snapshots between them mustn't be read.
+pub fn Records.bridge_from(self, earlier: Records) -> List<Writes>? {
+  start = earlier.latest()
+  if @horizon <= start {
+    return if earlier.has_same_snapshot(self, start) { [] } else { none }
+  }
+
+  var commits = List.filled(@horizon - start, Writes())
+  for entry in @by_key.iter() {
+    record = entry.value.at(@horizon) else continue
+    if record.version > start {
+      commits[record.version - start - 1][entry.key] = record.value
+    } else if earlier.get(entry.key, start) != record {
+      return none
+    }
+  }
+
+  for entry in earlier.by_key.iter() {
+    if entry.value.at(start) is not none and @get(entry.key, @horizon) is none {
+      commits[commits.size - 1][entry.key] = none
+    }
+  }
+
+  commits
+}
+
 // Makes the source's next `count` commits.
 pub fn Records.catch_up(edit self, source: Records, count: Size) {
   require source.horizon <= @latest() <= source.latest() - count

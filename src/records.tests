@@ -81,3 +81,24 @@ test "two snapshots are the same exactly when their records are, whatever was fo
   expect ours.has_same_snapshot(theirs, latest) == is_same
   expect theirs.has_same_snapshot(ours, latest) == is_same
 }
+
+test "a bridge brings an earlier copy up to date, whatever was forgotten" (
+  shared: List<Commit>,
+  later: List<Commit>,
+  cut: u8,
+) {
+  var (earlier, _) = build(shared)
+  var (records, snapshots) = build(shared + later)
+  records.forget_before(Int(cut) % snapshots.size)
+
+  earlier.commit_all(records.bridge_from(earlier) else panic("the copy agrees"))
+  expect earlier.latest() == max(shared.size, records.horizon)
+  expect earlier.page(earlier.latest(), after: none, limit: 9) == snapshots[earlier.latest()]
+}
+
+test "there's no bridge from a copy that has another history" {
+  (earlier, _) = build([[each((Letter.a, "other"), (:b, "1"))]])
+  var (records, _) = build([[(:a, "1")], [(:c, "2")]])
+  records.forget_before(each(0..=2))
+  expect records.bridge_from(earlier) is none
+}
