@@ -181,19 +181,23 @@ test "after a kill, a move resumes where it was, or is canceled" with scenarios 
   })
 }
 
-test "after a switch, a commit and a kill, a move can be cleared but not canceled" with scenarios {
+test "after a switch, a commit and a kill, a move can be cleared or canceled" with scenarios {
   script = "move acme west\nwait acme\nbegin t acme\nput t a 2\ncommit t\nkill"
+  (order, owner, other) = each(("clear", "west", "east"), ("cancel", "east", "west"))
   transcript = """
     status acme
     > acme: in west, east can be cleared
-    cancel acme
-    > acme: refused, the move has already switched
-    clear acme
-    > acme: in west
+    {order} acme
+    > acme: in {owner}
+    kill
     """
   with_records(() => {
     expect run_script(script).exit_code == 137
-    expect_transcript(transcript, exit_code: 1)
+    expect_transcript(transcript, exit_code: 137)
+    power_loss()
+    expect not has_log(other, "acme")
+    expect_transcript("status acme\n> acme: in {owner}")
+    expect saved_records() == "a = 2 (version 2), b = 1 (version 1), c = 1 (version 1)"
   })
 }
 
@@ -212,7 +216,9 @@ test "a refusal leaves the move and the transactions running" with scenarios {
     wait acme
     > acme: in east, west is catching up, 0 writes behind
     > acme: in west, 1 old transaction still in east
-    cancel acme
+    step acme
+    > acme: refused, the move has already switched
+    pause acme
     > acme: refused, the move has already switched
     clear acme
     > acme: refused, old transactions are still running at the source
@@ -387,12 +393,15 @@ fn check_with_faults(script: Str) {
   expect owners.size == 1
   if printed.contains("acme: in west") { expect owners == ["west"] }
 
+  has_source = has_log("east", "acme")
   _ = run_script("{choice} acme\nclear acme")
   power_loss()
   expect saved_records() == records
   [owner] = accepting_stores("at-the-end") else panic("there isn't exactly one owner")
   expect_transcript("status acme\n> acme: in {owner}")
-  if choice == "cancel" { expect owners == [owner] }
+  if choice == "cancel" {
+    expect owner == if has_source { "east" } else { "west" }
+  }
 }
 
 test "whatever fails in a move, one store accepts transactions, with every commit" with scenarios {
@@ -1350,4 +1359,185 @@ test "whatever fails in an evacuation, the store stays closed and no commit is l
     expect records == "a = 2 (version 2), b = 1 (version 1), c = 1 (version 1)"
       or (records == busy_move_records(1) and not printed.contains("committed"))
   })
+}
+
+test "a move is canceled after its switch, until its source is cleared" with scenarios {
+  transcript = """
+    move acme west
+    > acme: in east, copying version 1 to west, 0 records so far
+    > acme: in east, west is catching up, 0 writes behind
+    wait acme
+    > acme: in west, east can be cleared
+    cancel acme
+    > acme: in east
+    list west
+    > store west: open, 0 tenants
+    cancel acme
+    > acme: refused, no move is under way
+    move acme north
+    > acme: in east, copying version 1 to north, 0 records so far
+    > acme: in east, north is catching up, 0 writes behind
+    wait acme
+    > acme: in north, east can be cleared
+    clear acme
+    > acme: in north
+    cancel acme
+    > acme: refused, no move is under way
+    """
+  with_records(() => expect_transcript(transcript, exit_code: 1))
+}
+
+test "after a cancel, old transactions are ordinary ones" with scenarios {
+  transcript = """
+    begin ann acme
+    > ann: began in east at version 0
+    begin bob acme
+    > bob: began in east at version 0
+    put ann theme dark
+    put bob region eu
+    begin t acme
+    > t: began in east at version 0
+    put t plan pro
+    commit t
+    > t: committed as version 1
+    move acme west
+    > acme: in east, copying version 1 to west, 0 records so far
+    > acme: in east, west is catching up, 0 writes behind
+    wait acme
+    > acme: in west, 2 old transactions still in east
+    cancel acme
+    > acme: in east
+    get bob plan
+    > bob: plan is not set
+    begin cat acme
+    > cat: began in east at version 1
+    put cat theme light
+    commit cat
+    > cat: committed as version 2
+    commit ann
+    > ann: aborted, theme was changed in east
+    move acme north
+    > acme: in east, copying version 2 to north, 0 records so far
+    > acme: in east, north is catching up, 0 writes behind
+    wait acme
+    > acme: in north, 1 old transaction still in east
+    commit bob
+    > bob: committed as version 3
+    > acme: in north, east can be cleared
+    """
+  with_tenant(() => expect_transcript(transcript))
+}
+
+test "a cancel brings back the destination's commits and transactions" with scenarios {
+  transcript = """
+    begin old acme
+    > old: began in east at version 1
+    move acme west
+    > acme: in east, copying version 1 to west, 0 records so far
+    > acme: in east, west is catching up, 0 writes behind
+    put old a old
+    > acme: in west, 1 old transaction still in east
+    begin new acme
+    > new: began in west at version 1
+    put new b new
+    begin loser acme
+    > loser: began in west at version 1
+    put loser a lost
+    begin t acme
+    > t: began in west at version 1
+    delete t a
+    commit t
+    > t: committed as version 2
+    cancel acme
+    > acme: in east
+    get new a
+    > new: a = 1 (version 1)
+    commit old
+    > old: aborted, a was changed in east
+    commit loser
+    > loser: aborted, a was changed in east
+    commit new
+    > new: committed as version 3
+    """
+  with_records(() => {
+    expect_transcript(transcript)
+    expect saved_records() == "b = new (version 3), c = 1 (version 1)"
+  })
+}
+
+// Moves acme to west, which makes two commits and compacts the first away.
+fn move_and_compact() {
+  commits = "begin t acme\ndelete t a\nput t c 2\ncommit t\nbegin t acme\nput t d 3"
+  expect run_script("move acme west\nwait acme\n{commits}\n{padding}\ncommit t").exit_code == 0
+  expect is_compacted("west")
+}
+
+test "a cancel brings back commits that a compaction has dropped" with scenarios {
+  with_small_logs(() => {
+    move_and_compact()
+    expect_transcript("cancel acme\n> acme: in east")
+    power_loss()
+    expect saved_records() == "b = 1 (version 1), c = 2 (version 2), d = 3 (version 3)"
+  })
+}
+
+test "a cancel is refused while the source is closed, and its evacuation goes on" with scenarios {
+  transcript = """
+    begin t a
+    > t: began in east at version 0
+    evacuate east west
+    > store east: evacuating to west, 2 tenants
+    > a: in east, copying version 0 to west, 0 records so far
+    wait a
+    > a: in east, west is catching up, 0 writes behind
+    > a: in west, 1 old transaction still in east
+    > b: in east, copying version 0 to west, 0 records so far
+    cancel a
+    > a: refused, east is closed
+    > b: in east, west is catching up, 0 writes behind
+    wait b
+    > b: in west, east can be cleared
+    > b: in west
+    reopen east
+    > store east: open, 1 tenant
+    cancel a
+    > a: in east
+    put t k v
+    commit t
+    > t: committed as version 1
+    list west
+    > b: in west
+    > store west: open, 1 tenant
+    """
+  with_tenants("a b", () => expect_transcript(transcript, exit_code: 1))
+}
+
+test "after a cancel, the destination's evacuation goes on with one tenant fewer" with scenarios {
+  transcript = """
+    create b west
+    > b: created in west
+    begin t a
+    > t: began in east at version 0
+    move a west
+    > a: in east, copying version 0 to west, 0 records so far
+    > a: in east, west is catching up, 0 writes behind
+    wait a
+    > a: in west, 1 old transaction still in east
+    evacuate west north
+    > store west: evacuating to north, 2 tenants
+    > b: in west, copying version 0 to north, 0 records so far
+    cancel a
+    > a: in east
+    > b: in west, north is catching up, 0 writes behind
+    list west
+    > b: in west, north is catching up, 0 writes behind
+    > store west: evacuating to north, 1 tenant
+    > b: in north, west can be cleared
+    > b: in north
+    > store west: closed, 0 tenants
+    put t k v
+    commit t
+    > t: committed as version 1
+    """
+  with_tenants("a", () => expect_transcript(transcript))
 }

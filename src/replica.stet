@@ -63,6 +63,13 @@ pub fn Replica.standing(self) -> Standing {
   Standing { store: @store(), role: @role(), latest: @latest() }
 }
 
+// This is much quicker than `check_files`, as it rebuilds no records.
+pub fn Replica.check_present(self) {
+  if not @place().exists() or journal.peek(@place()) != @standing() {
+    fail @place().error("its files are missing or damaged")
+  }
+}
+
 // Reads the files afresh, and fails unless they'd restore this copy as the owner.
 pub fn Replica.check_restorable(self) {
   claim if succeeds {
@@ -74,19 +81,28 @@ pub fn Replica.check_restorable(self) {
     }
   }
 
-  (role, found) = journal.read_back(@place()) catch e { fail @unrestorable(e.reason) }
-  if role is not :owner { fail @unrestorable("they don't show it as the owner") }
-  if found.latest() != @latest() {
-    fail @unrestorable("they're at version {found.latest()}, and not {@latest()}")
-  }
-
-  if not found.has_same_snapshot(@records, @latest()) {
-    fail @unrestorable("they hold different records")
+  @check_files(:owner) catch e {
+    fail Unrestorable { tenant: @place().tenant, store: @store(), reason: e.reason }
   }
 }
 
-fn Replica.unrestorable(self, reason: Str) -> Unrestorable {
-  Unrestorable { tenant: @place().tenant, store: @store(), reason }
+// Reads the files afresh, and fails unless they'd restore this copy in that role.
+pub fn Replica.check_files(self, expected: Role) {
+  place = @place()
+  (role, found) = journal.read_back(place)
+  if role != expected {
+    fail place.error(
+      "they don't show it as the {if expected is :owner { "owner" } else { "source" }}"
+    )
+  }
+
+  if found.latest() != @latest() {
+    fail place.error("they're at version {found.latest()}, and not {@latest()}")
+  }
+
+  if not found.has_same_snapshot(@records, @latest()) {
+    fail place.error("they hold different records")
+  }
 }
 
 pub fn Replica.begin(edit self, id: Text) {
@@ -158,6 +174,18 @@ pub fn Replica.catch_up(edit self, source: Records, count: Size) {
   @journal.add_commits(commits)
   @records.catch_up(source, count)
   proof contents.holds_with_commits(old @journal.saved, commits, @records)
+}
+
+// Adds the commits that stand in for those which the owner has forgotten.
+pub fn Replica.add_bridge(edit self, take commits: List<Writes>) {
+  @journal.add_commits(commits)
+  @records.commit_all(commits)
+  proof contents.holds_with_commits(old @journal.saved, old commits, @records)
+}
+
+// The other store's transactions go on here, with the same snapshots and writes.
+pub fn Replica.take_transactions(edit self, edit other: Replica) {
+  for id, transaction in replace(edit other.running, Map()) { @running[id] = transaction }
 }
 
 pub fn Replica.set_role(edit self, role: Role) { @journal.set_role(role) }

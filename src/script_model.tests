@@ -233,6 +233,7 @@ table refusal(order: Order, stage: Stage) -> Str? {
   :clear                      | :sending       => "the move hasn't switched yet"
   :clear                      | :source_in_use => "old transactions are still running at the source"
   :clear                      | :source_free   => none
+  :cancel                     | _              => none
   _                           | :sending       => none
   _                           | _              => "the move has already switched"
 }
@@ -255,6 +256,10 @@ fn Model.obey(edit self, customer: Customer, order: Order) {
     }
     :resume if stage is :sending => @moving.push_unique(customer)
     :pause => @moving.retain(other => other != customer)
+    :cancel if @tenants[customer].source is some(source) => {
+      if @closed.has(source) { return @refuse(customer, "{source} is closed") }
+      @return_to(source, customer)
+    }
     :cancel => @end_transfer(customer)
     :clear => @tenants[customer].source = none
     :wait | :resume | :status => {}
@@ -266,6 +271,17 @@ fn Model.obey(edit self, customer: Customer, order: Order) {
 fn Model.end_transfer(edit self, customer: Customer) {
   @tenants[customer].transfer = none
   @moving.retain(other => other != customer)
+}
+
+// It's then as if the customer had never left.
+fn Model.return_to(edit self, source: Store, customer: Customer) {
+  @tenants[customer].store = source
+  @tenants[customer].source = none
+  for _, edit transaction in @running {
+    if transaction.customer != customer { continue }
+    transaction.store = source
+    for _, edit store in transaction.overtaken_in { store = source }
+  }
 }
 
 fn Model.advance(edit self, customer: Customer) {

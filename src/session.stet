@@ -12,7 +12,7 @@ import ./roles { LostCommits }
 import ./roster { Roster, Stage }
 import ./script { Control, Mistake, MoveRequest, Operation, Statement, StoreControl }
 import ./stores { Name, Place, Root, StoreClosed, StoreError }
-import ./tenant { MoveFailed, Outcome, Refusal, Tenant }
+import ./tenant { MoveFailed, Outcome, Refusal, SourceLost, Tenant }
 
 const killed_exit_code: u8 = 137  // what a shell reports for SIGKILL
 
@@ -156,14 +156,19 @@ fn Session.control(edit self, name: Name, control: Control) -> Bool {
   claim if succeeds and control is :wait { @has_trouble or @is_settled(name) }
 
   @open(name)
+  had_switched = @tenants[name].move is :draining(_)
   @try_control(name, control) catch failure {
     match failure {
       Refusal(refusal) => @report_trouble(name, "refused, {refusal.reason}")
       StoreClosed(e) => @report_trouble(name, "refused, {e}")
       UnusableCopy(e) => @report_trouble(name, "refused, the copy in {e.store} is unusable")
+      SourceLost(e) => {
+        explain("{e.cause}")
+        @report_trouble(name, "refused, the copy in {e.cause.store} can't be read back")
+      }
       MoveFailed(e) => {
         @report_failed_move(name, e)
-        if control is not :clear { @stop_evacuating_owner(name) }
+        if control is not :clear and not had_switched { @stop_evacuating_owner(name) }
       }
       StoreError(e) => fail e
       LostCommits(e) => fail e
@@ -173,7 +178,7 @@ fn Session.control(edit self, name: Name, control: Control) -> Bool {
     return false
   }
 
-  if control is :pause | :cancel { @stop_evacuating_owner(name) }
+  if control is :pause | :cancel and not had_switched { @stop_evacuating_owner(name) }
   true
 }
 

@@ -1,9 +1,9 @@
 // One customer's records and transactions, and the move that takes them to another store.
 //
 // Until the switch, the destination is only a copy, and every transaction runs at the source. After
-// it, new transactions begin at the destination. Old ones go on reading at the source, whose
-// records never change again, and their commits are checked in both stores and saved at the
-// destination.
+// it, new transactions begin at the destination. Old ones go on reading at the source, and their
+// commits are checked in both stores and saved at the destination. The source's records only change
+// again if the move is canceled, which brings it the destination's commits and transactions.
 part tenant_terms
 
 import ./history { Record, Version, is_written }
@@ -33,7 +33,12 @@ pub table Refusal  | reason: Str {
   has_switched     | "the move has already switched"
   has_not_switched | "the move hasn't switched yet"
   source_in_use    | "old transactions are still running at the source"
+  source_disagrees | "the source's records don't agree with the owner's"
+  failed_cancel    | "transactions from before a failed cancel are still running"
 }
+
+// The source's store has gone away since the tenant was opened, or its files were damaged.
+pub data SourceLost { cause: StoreError }
 
 // A store other than the owner failed, so transactions can go on. After a plain StoreError they
 // can't, because it isn't known what the owner has saved until the tenant is opened again.
@@ -308,14 +313,54 @@ fn Tenant.switch(edit self, to: Name) {
   @owner.set_role(:owner)
 }
 
-// Removes the destination's copy.
+// Removes the destination's copy. After the switch, the source first becomes the owner again.
 pub fn Tenant.cancel_move(edit self) {
   match @move {
     :idle => fail Refusal.no_move
     :sending(destination) => @remove_copy(destination.place())
-    :draining(_) => fail Refusal.has_switched
+    :draining(_) => {
+      @update_source(@plan_return())
+      @switch_back()
+      @clear()
+    }
     :stranded(place) => @remove_copy(place)
   }
+}
+
+// Makes every refusal, before anything is written. Returns the source's bridge to the commits that
+// the owner still has.
+fn Tenant.plan_return(self) -> List<Writes> {
+  :draining(source) = @move else panic("only a move that has switched returns")
+  if source.role() is not :retired(_) { fail Refusal.no_move }
+  @check_open(source.store())
+  source.check_present() catch cause { fail SourceLost { cause } }
+  if @owner.running.any((_, transaction) => transaction.snapshot < source.latest()) {
+    fail Refusal.failed_cancel
+  }
+
+  @owner.records.bridge_from(source.records) else fail Refusal.source_disagrees
+}
+
+// Gives the source the commits that were made since the switch. It stays retired, so a failure or a
+// kill leaves the move as it was.
+fn Tenant.update_source(edit self, take bridge: List<Writes>) {
+  :draining(source) = edit @move else panic("only a move that has switched returns")
+  {
+    _ = @owner.place().exists()  // This fails if its store is away, and mustn't be written.
+    transfer.send_back(@owner.records, edit source, bridge)
+  } catch cause {
+    fail MoveFailed { cause }
+  }
+}
+
+// As in `switch`, the owner gives way first. Its entry decides the cancel, and recovery does
+// whatever a kill leaves undone.
+fn Tenant.switch_back(edit self) {
+  :draining(source) = edit @move else panic("only a move that has switched returns")
+  @owner.set_role(:canceled(source.store()))
+  source.take_transactions(edit @owner)
+  swap(edit @owner, edit source)
+  @owner.set_role(:owner)
 }
 
 pub fn Tenant.can_clear_source(self) -> Bool {

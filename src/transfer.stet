@@ -1,6 +1,6 @@
 // Brings a move's destination up to date, a step at a time. The destination's own records say how
 // far it has got, so there's no separate progress to save.
-import ./records { Records }
+import ./records { Records, Writes }
 import ./replica { Replica }
 
 // What the destination has so far is right, and has no gaps.
@@ -77,4 +77,19 @@ pub fn advance(source: Records, edit destination: Replica) -> Bool {
     }
     else => panic("a destination is copying or catching up")
   }
+}
+
+// Brings a retired source up to date, and checks that its files could restore the tenant.
+pub fn send_back(owner: Records, edit source: Replica, take bridge: List<Writes>) {
+  if not bridge.is_empty() {
+    source.add_bridge(bridge)
+    if not source.records.has_same_snapshot(owner, source.latest()) {
+      panic("a bridge leads to the owner's records")
+    }
+  }
+
+  // Even an empty backlog is written, so that the owner never gives way to a store that has stopped
+  // working.
+  source.catch_up(owner, owner.latest() - source.latest())
+  source.check_files(source.role())
 }
