@@ -33,7 +33,7 @@
 - A mistake stops the script, so that it can't commit part of what was meant. A refusal doesn't.
 - A tenant has one move at a time, and its source is only cleared on request or by an evacuation, which has to come before the next move.
 - After the switch, `cancel` is refused if the source's store has gone away or its files were damaged during the run, or if its records disagree with the owner's, as they may after a restore.
-- After the switch, `cancel` fails if the destination's store is away, or if the source can't save the later commits and read them back. The tenant and its transactions stay where they are, and any evacuation goes on. If those commits were saved, another `cancel` is refused until the destination's transactions that began before them have ended.
+- After the switch, `cancel` fails if the destination's store is away, or if the source can't save the later commits. The tenant and its transactions stay where they are, and any evacuation goes on.
 - Once a move is canceled, a conflict with a commit that was made at its destination names the source.
 - After a kill, a move that had saved nothing yet is canceled.
 - A commit that's larger than the batch is sent whole, in one step.

@@ -6,7 +6,7 @@ import ./pacing { Pace }
 import ./recovery
 import ./replica { Replica, Unrestorable }
 import ./stores { Name, Place, Root }
-import ./tenant { Tenant }
+import ./tenant { SourceLost, Tenant }
 
 with Fs, Disk, FileInfo, FileControl = FakeDisk.new()
 
@@ -90,11 +90,11 @@ test "a source is kept if the owner's log is from before the switch" {
 type LogFile = Int where 0 <= it <= 1
 type Damage = remove | cut(u16) | flip(at: u16) | add(List<u8>)
 
-fn inflict(damage: Damage, file: LogFile) {
-  path: Path = "data/west/acme.handover/log.{file}"
+fn inflict(damage: Damage, file: LogFile, store: Str = "west") {
+  path: Path = "data/{store}/acme.handover/log.{file}"
   if damage is :remove { return io.remove(path) }
 
-  edit log = Fs.files.get("data/west/acme.handover/log.{file}") else return
+  edit log = Fs.files.get("data/{store}/acme.handover/log.{file}") else return
   match damage {
     :cut(size) => log.truncate(size % (log.size + 1))
     :flip(at) => if not log.is_empty() { log[at % log.size] ^= 1 }
@@ -121,4 +121,26 @@ test "no damage to the owner's files lets the only good copy go" (
   var reopened = recovery.open_tenant(Root { path: "data" }, "acme") else panic("it was lost")
   reopened.begin("after")
   expect reopened.scan("after") == records and not Fs.files.has(other_log)
+}
+
+test "no damage to the source's files lets a cancel lose a record" (
+  damages: List<(Damage, LogFile)>,
+) {
+  var acme = with_two_copies(:source)
+  acme.begin("before")
+  records = acme.scan("before")
+  for (damage, file) in damages { inflict(damage, file, store: "east") }
+
+  files = copy Fs.files
+  acme.cancel_move() catch failure {
+    expect not damages.is_empty() and Fs.files[owner_log] == files[owner_log]
+    if failure is SourceLost(_) { expect Fs.files == files }
+    acme.clear()  // A log that has lost its end may show the source as a second owner.
+  }
+
+  expect acme.scan("before") == records
+  _ = take acme
+  var reopened = recovery.open_tenant(Root { path: "data" }, "acme") else panic("it was lost")
+  reopened.begin("after")
+  expect reopened.scan("after") == records
 }

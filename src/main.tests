@@ -1541,3 +1541,140 @@ test "after a cancel, the destination's evacuation goes on with one tenant fewer
     """
   with_tenants("a", () => expect_transcript(transcript))
 }
+
+test "whatever fails in a cancel after the switch, one store has every commit" with scenarios {
+  set_time_limit(120s)
+  earlier = "b = 1 (version 1), c = 2 (version 2), d = 3 (version 3)"
+  with_small_logs(() => {
+    move_and_compact()
+    ended = simulate(() => run_script("begin t acme\nput t e 4\ncancel acme\ncommit t"))
+    printed = ended.stdout
+    expect accepting_stores("before-recovery").size <= 1 and not printed.contains("aborted")
+
+    records = saved_records()
+    expect records == "{earlier}, e = 4 (version 4)"
+      or (records == earlier and not printed.contains("committed"))
+
+    // A source that couldn't be opened is an unusable copy, which `cancel` removes.
+    if not has_log("east", "acme") {
+      expect ended.stderr.contains("can't read acme in east")
+      return expect_transcript("status acme\n> acme: in west")
+    }
+
+    if accepting_stores("after-recovery") != ["east"] {
+      expect not printed.contains("acme: in east")
+      expect_transcript("status acme\n> acme: in west, east can be cleared")
+      expect_transcript("cancel acme\n> acme: in east")
+    }
+
+    power_loss()
+    expect_transcript("status acme\n> acme: in east")
+    expect saved_records() == records and not has_log("west", "acme")
+  })
+}
+
+// t is running at the destination, which has a commit that the source lacks.
+const used_destination = "move acme west\nwait acme\n{second_commit}\nbegin t acme\nput t b 3"
+
+// Like `run_with_failure`, but it calls `meddle` between the two parts.
+fn run_with_meddling(before: Str, meddle: fn(), after: Str) -> CommandResult {
+  process = start_command("data")
+  process.type_text("{before}\n")
+  wait(1s)
+  printed = process.stdout()
+
+  meddle()
+  process.type_text("{after}\n")
+  process.close_input()
+  exit_code = process.wait_for_exit(10s) else panic("the run didn't end")
+  CommandResult {
+    exit_code,
+    stdout: process.stdout().trim_prefix(printed),
+    stderr: process.stderr(),
+  }
+}
+
+test "a cancel writes nothing while either store is away" with scenarios {
+  (store, report) = each(
+    ("east", "acme: refused, the copy in east can't be read back\n"),
+    ("west", "acme: store west failed, it's away"),
+  )
+  with_records(() => {
+    var logs = List<List<u8>>()
+    ended = run_with_meddling(used_destination, () => {
+      logs = [log_in("east"), log_in("west")]
+      unmount(store)
+    }, "cancel acme\nstatus acme")
+
+    expect ended.exit_code == 1 and ended.stderr.contains("store {store}: it's away")
+    expect ended.stdout.starts_with(report)
+    expect ended.stdout.ends_with("acme: in west, east can be cleared\nt: rolled back\n")
+
+    mount(store)
+    expect logs == [log_in("east"), log_in("west")]
+    expect_transcript("cancel acme\n> acme: in east")
+  })
+}
+
+test "a cancel keeps both copies, and ends the run, if the destination's log was replaced"
+    with scenarios {
+  with_records(() => {
+    ended = run_with_meddling(used_destination, () => spoil_copy("west", "acme"), "cancel acme")
+    expect ended.exit_code == 3 and ended.stdout == ""
+    expect has_log("east", "acme") and has_log("west", "acme")
+  })
+}
+
+test "a source that fails stops a cancel, and not a transaction or an evacuation" with scenarios {
+  before = "begin old acme\n{used_destination}\nevacuate west north"
+  with_records(() => {
+    (exit_code, lines) = run_with_failure(before, each(0, 1), "cancel acme\ncommit t\ncancel acme")
+    expect exit_code == 1 and lines[0].starts_with("acme: store east failed, ")
+    expect lines[1..] == [
+      "acme: in west, 1 old transaction still in east",
+      "t: committed as version 3",
+      "acme: in east",
+      "store west: closed, 0 tenants",
+      "old: rolled back",
+    ]
+    expect saved_records() == "a = 2 (version 2), b = 3 (version 3), c = 1 (version 1)"
+  })
+}
+
+test "a cancel fails if the source's log was replaced, and so misses what's written"
+    with scenarios {
+  log: Path = "data/east/acme.handover/log.0"
+  with_records(() => {
+    ended = run_with_meddling(used_destination, () => {
+      main_host().run_function(() => io.save(log, io.read(log)))
+    }, "cancel acme\ncommit t")
+
+    expect ended.exit_code == 1
+      and ended.stdout.lines() == [
+        "acme: store east failed, it may or may not have been saved",
+        "acme: in west, east can be cleared",
+        "t: committed as version 3",
+      ]
+    expect_transcript("cancel acme\n> acme: in east")
+    expect saved_records() == "a = 2 (version 2), b = 3 (version 3), c = 1 (version 1)"
+  })
+}
+
+test "a cancel is refused if the source has another history than a restored owner" with scenarios {
+  there_and_back = "move acme west\nwait acme\nclear acme\nmove acme east\nwait acme"
+  transcript = "cancel acme\n> acme: refused, the source's records don't agree with the owner's"
+  with_records(() => {
+    backup = log_in("east")
+    expect run_script("begin t acme\nput t a undone\ncommit t\n{there_and_back}").exit_code == 0
+    write_file("data/east/acme.handover/log.0", backup)
+    unmount("west")  // Otherwise its copy would show the loss.
+    expect run_script(second_commit).exit_code == 0
+    mount("west")
+
+    // Opening a log trims it, so that comes first.
+    expect_transcript("status acme\n> acme: in east, west can be cleared")
+    logs = (log_in("east"), log_in("west"))
+    expect_transcript(transcript, exit_code: 1)
+    expect (log_in("east"), log_in("west")) == logs
+  })
+}

@@ -139,3 +139,11 @@ test "the engine matches the model through many moves" {
   var rng = random.new(each(0..40))
   compare(List.filled_by(600, _ => draw_step(edit rng)))
 }
+
+test "the engine matches the model through many cancels after the switch" {
+  var rng = random.new(each(0..40))
+  compare(List.filled_by(400, _ => {
+    step = draw_step(edit rng)
+    if step is :clear { :cancel } else { step }
+  }))
+}

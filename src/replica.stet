@@ -63,13 +63,6 @@ pub fn Replica.standing(self) -> Standing {
   Standing { store: @store(), role: @role(), latest: @latest() }
 }
 
-// This is much quicker than `check_files`, as it rebuilds no records.
-pub fn Replica.check_present(self) {
-  if not @place().exists() or journal.peek(@place()) != @standing() {
-    fail @place().error("its files are missing or damaged")
-  }
-}
-
 // Reads the files afresh, and fails unless they'd restore this copy as the owner.
 pub fn Replica.check_restorable(self) {
   claim if succeeds {

@@ -132,6 +132,16 @@ test "a session matches the model through many evacuations" {
   compare(events, each(Limits.all))
 }
 
+test "a session matches the model through many cancels" {
+  var rng = random.new(each(0..20))
+  events = List.filled_by(400, _ => {
+    event = if rng.below(20) == 0 { draw_store_event(edit rng) } else { draw_event(edit rng) }
+    if event is :line(:order(customer, :clear)) { :line(:order(customer, :cancel)) } else { event }
+  })
+
+  compare(events, each(Limits.all))
+}
+
 test "idle tenants are closed, so that their files can't run out" {
   io.make_folders("data")
   var session = Session(Root { path: "data" })

@@ -34,7 +34,6 @@ pub table Refusal  | reason: Str {
   has_not_switched | "the move hasn't switched yet"
   source_in_use    | "old transactions are still running at the source"
   source_disagrees | "the source's records don't agree with the owner's"
-  failed_cancel    | "transactions from before a failed cancel are still running"
 }
 
 // The source's store has gone away since the tenant was opened, or its files were damaged.
@@ -333,11 +332,7 @@ fn Tenant.plan_return(self) -> List<Writes> {
   :draining(source) = @move else panic("only a move that has switched returns")
   if source.role() is not :retired(_) { fail Refusal.no_move }
   @check_open(source.store())
-  source.check_present() catch cause { fail SourceLost { cause } }
-  if @owner.running.any((_, transaction) => transaction.snapshot < source.latest()) {
-    fail Refusal.failed_cancel
-  }
-
+  source.check_files(source.role()) catch cause { fail SourceLost { cause } }
   @owner.records.bridge_from(source.records) else fail Refusal.source_disagrees
 }
 

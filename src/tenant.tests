@@ -95,3 +95,24 @@ test "a destination that fails as it's created has to be removed before the next
   tenant.cancel_move()
   tenant.move_to("north")
 }
+
+test "a cancel that failed can be repeated, and disturbs no transaction" {
+  var tenant = busy_tenant()
+  tenant.move_to("west")
+  tenant.begin("new")
+  tenant.save("a", "second")
+
+  Fs.failing_calls = [each(0..80)]
+  tenant.cancel_move() catch failure {
+    if failure is StoreError(_) | replica.Unrestorable(_) { return }  // These end the run.
+  }
+
+  Fs.failing_calls = []
+  if tenant.move is not :idle { tenant.cancel_move() }
+  expect tenant.owner.store() == "east" and tenant.owner.latest() == 2
+  for id in ["old", "new"] {
+    expect tenant.get(id, "a") == Seen { value: "first", version: 1 }
+    tenant.write(id, "a", id)
+    expect tenant.commit(id) == :conflict("a", "east")
+  }
+}

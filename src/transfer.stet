@@ -79,7 +79,7 @@ pub fn advance(source: Records, edit destination: Replica) -> Bool {
   }
 }
 
-// Brings a retired source up to date, and checks that its files could restore the tenant.
+// Brings a retired source up to date.
 pub fn send_back(owner: Records, edit source: Replica, take bridge: List<Writes>) {
   if not bridge.is_empty() {
     source.add_bridge(bridge)
@@ -91,5 +91,4 @@ pub fn send_back(owner: Records, edit source: Replica, take bridge: List<Writes>
   // Even an empty backlog is written, so that the owner never gives way to a store that has stopped
   // working.
   source.catch_up(owner, owner.latest() - source.latest())
-  source.check_files(source.role())
 }
