@@ -4,12 +4,12 @@ set -eu
 
 # Prints a script with no end. The commit with version n sets both a and b to n.
 busy_script() {
-  awk -v version="$1" 'BEGIN {
+  awk -v version="$1" -v ending="${2:-clear acme}" 'BEGIN {
     for (;;) {
       version++
       print "begin t acme\nput t a " version
       if (version % 3 == 0) {
-        print "resume acme\nclear acme\nmove acme " (version % 2 ? "east" : "west") " batch=1"
+        print "resume acme\n" ending "\nmove acme " (version % 2 ? "east" : "west") " batch=1"
       }
       print "put t b " version "\ncommit t"
     }
@@ -36,6 +36,13 @@ version=1
 for delay in $(seq 11 50); do
   : > out  # On a slow machine, the kill may come before the next line has opened it.
   busy_script "$version" | "$PROGRAM" data > out &
+  kill_and_check "$delay"
+done
+
+# These moves are canceled after their switch.
+for delay in $(seq 11 50); do
+  : > out
+  busy_script "$version" 'wait acme\ncancel acme' | "$PROGRAM" data > out &
   kill_and_check "$delay"
 done
 
