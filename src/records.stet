@@ -23,6 +23,13 @@ pub type Records {
   claim every index, writes in @recent {
     every key: Text { follows(@by_key, key, writes, @horizon + index + 1) }
   }
+  // A record has changed since a snapshot exactly when a later commit wrote it.
+  claim every index, writes in @recent {
+    every key: Text {
+      (last_changed(@by_key, key) > @horizon + index)
+        == (writes.has(key) or last_changed(@by_key, key) > @horizon + index + 1)
+    }
+  }
 
 spec fn last_changed(by_key: Histories, key: Text) -> Int {
   if by_key.get(key) is some(changes) { changes.last_changed() } else { 0 }
@@ -293,6 +300,11 @@ fn next_record(edit rest: Iter<Text, History>, snapshot: Version) -> (Text, Reco
 // disagrees with these records. The real ones are forgotten, so each has just the writes that
 // lasted, and the last has the deletions. The snapshots between them mustn't be read.
 pub fn Records.bridge_from(self, earlier: Records) -> List<Writes>? {
+  claim if result is some(commits) {
+    commits.size == max(@horizon - earlier.latest(), 0)
+      and if commits.is_empty() { earlier.is_copy_of(self) }
+  }
+
   start = earlier.latest()
   if @horizon <= start {
     return if earlier.has_same_snapshot(self, start) { [] } else { none }
@@ -317,17 +329,49 @@ pub fn Records.bridge_from(self, earlier: Records) -> List<Writes>? {
   commits
 }
 
+// A transaction that began at `since` would meet a conflict on this key, here or in the commits
+// that only the source has.
+pub spec fn Records.will_have_changed(self, source: Records, key: Text, since: Version) -> Bool {
+  @has_changed(key, since) or source.has_changed(key, max(since, @latest()))
+}
+
+// From `start` on, these records have the source's snapshots, and give the same conflicts.
+pub spec fn Records.mirrors(self, source: Records, start: Version) -> Bool {
+  every key: Text {
+    every version in start..=source.latest() {
+      @will_have_changed(source, key, version) == source.has_changed(key, version)
+        and if version <= @latest() { @get(key, version) == source.get(key, version) }
+    }
+  }
+}
+
 // Makes the source's next `count` commits.
 pub fn Records.catch_up(edit self, source: Records, count: Size) {
   require source.horizon <= @latest() <= source.latest() - count
   claim @latest() == (old self).latest() + count
   claim @extends(old self, source.commits_after((old self).latest())[..count])
-  claim if (old self).is_copy_of(source) { @is_copy_of(source) }
+  claim if (old self).is_copy_of(source) {
+    @is_copy_of(source) and @mirrors(source, (old self).latest())
+  }
+
+  claim every key: Text {
+    every since: Version {
+      @will_have_changed(source, key, since) == (old self).will_have_changed(source, key, since)
+    }
+  }
 
   backlog = source.commits_after(@latest())
   for index in 0..count {
     invariant @extends(old self, backlog[..index])
-    invariant if (old self).is_copy_of(source) { @is_copy_of(source) }
+    invariant if (old self).is_copy_of(source) {
+      @is_copy_of(source) and @mirrors(source, (old self).latest())
+    }
+
+    invariant every key: Text {
+      every since: Version {
+        @will_have_changed(source, key, since) == (old self).will_have_changed(source, key, since)
+      }
+    }
 
     @commit(backlog[index])
   }

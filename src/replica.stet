@@ -178,7 +178,17 @@ pub fn Replica.add_bridge(edit self, take commits: List<Writes>) {
 
 // The other store's transactions go on here, with the same snapshots and writes.
 pub fn Replica.take_transactions(edit self, edit other: Replica) {
-  for id, transaction in replace(edit other.running, Map()) { @running[id] = transaction }
+  proved require every _, transaction in other.running {
+    @records.horizon <= transaction.snapshot <= @latest()
+  }
+
+  claim other.running.is_empty()
+  claim every id: Text {
+    identical(@running.get(id), (old other.running).get(id) else (old @running).get(id))
+  }
+
+  for id, transaction in other.running { @running[id] = transaction }
+  other.running.clear()
 }
 
 pub fn Replica.set_role(edit self, role: Role) { @journal.set_role(role) }

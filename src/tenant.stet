@@ -12,7 +12,7 @@ import ./pacing { Pace }
 import ./records { Writes }
 import ./replica { Replica, Seen, Transaction }
 import ./roles { Plan }
-import ./stores { Name, Place, StoreError }
+import ./stores { Name, Place, Root, StoreClosed, StoreError }
 import ./transfer
 
 pub type Move =
@@ -314,12 +314,28 @@ fn Tenant.switch(edit self, to: Name) {
 
 // Removes the destination's copy. After the switch, the source first becomes the owner again.
 pub fn Tenant.cancel_move(edit self) {
+  claim if succeeds and old @move is :draining(source) {
+    @owner.store() == source.store() and @is_accepting() and @move is :idle | :stranded(_)
+  }
+
+  // A refusal changes nothing.
+  claim if (fails Refusal) or (fails StoreClosed) or (fails SourceLost) {
+    identical(self, old self)
+      and Journal.add_commits never called
+      and Journal.set_role never called
+      and Place.remove never called
+  }
+
+  // A closed store doesn't get the tenant back.
+  claim before Tenant.switch_back(_, to) { last Root.is_closed(_, to) returned false }
+
   match @move {
     :idle => fail Refusal.no_move
     :sending(destination) => @remove_copy(destination.place())
-    :draining(_) => {
+    :draining(source) => {
+      store = source.store()
       @update_source(@plan_return())
-      @switch_back()
+      @switch_back(to: store)
       @clear()
     }
     :stranded(place) => @remove_copy(place)
@@ -339,6 +355,20 @@ fn Tenant.plan_return(self) -> List<Writes> {
 // Gives the source the commits that were made since the switch. It stays retired, so a failure or a
 // kill leaves the move as it was.
 fn Tenant.update_source(edit self, take bridge: List<Writes>) {
+  proved require @move is :draining(retired) and transfer.reaches(@owner.records, retired, bridge)
+  require @move is :draining(behind)
+    and every _, transaction in @owner.running { behind.latest() <= transaction.snapshot }
+  claim every id: Text {
+    every key: Text { @view(id, key) == (old self).view(id, key) }
+  }
+
+  claim identical(@owner, old @owner)
+  claim @move is :draining(updated)
+    and old @move is :draining(earlier)
+    and updated.store() == earlier.store()
+    and updated.role() == earlier.role()
+    and if succeeds { can_take_over(@owner, updated) }
+
   :draining(source) = edit @move else panic("only a move that has switched returns")
   {
     _ = @owner.place().exists()  // This fails if its store is away, and mustn't be written.
@@ -350,9 +380,24 @@ fn Tenant.update_source(edit self, take bridge: List<Writes>) {
 
 // As in `switch`, the owner gives way first. Its entry decides the cancel, and recovery does
 // whatever a kill leaves undone.
-fn Tenant.switch_back(edit self) {
+fn Tenant.switch_back(edit self, to: Name) {
+  proved require @move is :draining(updated)
+    and updated.store() == to
+    and updated.role() is :retired(_)
+    and can_take_over(@owner, updated)
+  claim if succeeds {
+    @is_accepting() and @owner.store() == to and @can_clear_source()
+  }
+
+  claim if (old self).is_accepting() { @has_one_owner() }
+  claim @move is :draining(_)
+  claim every key: Text { @current(key) == (old self).current(key) }
+  claim every id: Text {
+    every key: Text { @view(id, key) == (old self).view(id, key) }
+  }
+
   :draining(source) = edit @move else panic("only a move that has switched returns")
-  @owner.set_role(:canceled(source.store()))
+  @owner.set_role(:canceled(to))
   source.take_transactions(edit @owner)
   swap(edit @owner, edit source)
   @owner.set_role(:owner)

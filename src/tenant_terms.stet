@@ -29,6 +29,20 @@ pub spec fn is_copy_right(owner: Replica, move: Move) -> Bool {
   }
 }
 
+// The source has the owner's records, and each of the owner's transactions could go on there.
+spec fn can_take_over(owner: Replica, source: Replica) -> Bool {
+  source.latest() == owner.latest()
+    and source.records.is_copy_of(owner.records)
+    and every _, transaction in owner.running {
+      source.records.horizon <= transaction.snapshot and every key: Text {
+        source.records.get(key, transaction.snapshot)
+            == owner.records.get(key, transaction.snapshot)
+          and source.records.has_changed(key, transaction.snapshot)
+            == owner.records.has_changed(key, transaction.snapshot)
+      }
+    }
+}
+
 // One record, from the side of one running transaction. The claims on `begin` and `commit` say that
 // it's overtaken exactly when an overlapping transaction has committed a write to it.
 pub spec data View { seen: Seen?, is_written: Bool, is_overtaken: Bool }

@@ -79,8 +79,38 @@ pub fn advance(source: Records, edit destination: Replica) -> Bool {
   }
 }
 
+// The bridge ends at the owner's horizon, or else the source needs none.
+pub spec fn reaches(owner: Records, source: Replica, bridge: [Writes]) -> Bool {
+  bridge.size == max(owner.horizon - source.latest(), 0)
+    and if bridge.is_empty() { source.records.is_copy_of(owner) }
+}
+
 // Brings a retired source up to date.
 pub fn send_back(owner: Records, edit source: Replica, take bridge: List<Writes>) {
+  proved require source.latest() <= owner.latest() and reaches(owner, source, bridge)
+  claim (old source).latest() <= source.latest() <= owner.latest()
+  claim source.store() == (old source).store()
+    and source.role() == (old source).role()
+    and source.records.horizon == (old source).records.horizon
+    and identical(source.running, (old source).running)
+
+  // The owner's transactions could go on at the source.
+  claim if succeeds {
+    source.latest() == owner.latest()
+      and source.records.mirrors(owner, max((old source).latest(), owner.horizon))
+  }
+
+  // The source's own see no difference, even after a failure. With a bridge, it has none.
+  claim if (old bridge).is_empty() {
+    every key: Text {
+      every version in 0..=(old source).latest() {
+        source.records.get(key, version) == (old source).records.get(key, version)
+          and source.records.will_have_changed(owner, key, version)
+            == (old source).records.will_have_changed(owner, key, version)
+      }
+    }
+  }
+
   if not bridge.is_empty() {
     source.add_bridge(bridge)
     if not source.records.has_same_snapshot(owner, source.latest()) {
