@@ -34,6 +34,7 @@
 - A tenant has one move at a time, and its source is only cleared on request or by an evacuation, which has to come before the next move.
 - After the switch, `cancel` is refused if the source's store has gone away or its files were damaged during the run, or if its records disagree with the owner's, as they may after a restore.
 - After the switch, `cancel` fails if the destination's store is away, or if the source can't save the later commits. The tenant and its transactions stay where they are, and any evacuation goes on.
+- A cancel that a kill left half made is completed when the tenant is next opened, even if its source's store was closed while the tenant couldn't be.
 - Once a move is canceled, a conflict with a commit that was made at its destination names the source.
 - After a kill, a move that had saved nothing yet is canceled.
 - A commit that's larger than the batch is sent whole, in one step.
@@ -43,7 +44,7 @@
 - A store that can't be read doesn't stop transactions on tenants that other stores own. Since it may hold a copy, a tenant with no move under way reports it as an unusable copy. If there are several, they're reported and cleared one at a time, and the tenant can't move until all have been.
 - A dead store, or a symbolic link with a store's name, blocks creates and new moves until it's removed from the data folder.
 - If no readable store has a tenant and some store can't be read, `create` is refused, naming the alphabetically first. Other statements about that tenant exit with 3.
-- If a write fails in the owner's store, or as the two stores change roles, the run ends as if it were killed, with every tenant's transactions. The owner accepts that exception to rule 2. The commit or the switch that was being saved may have been made.
+- If a write fails in the owner's store, or as the two stores change roles, the run ends as if it were killed, with every tenant's transactions. The owner accepts that exception to rule 2. The commit, switch or cancel that was being saved may have been made.
 - If a store comes back during a run with a copy that's ahead of the owner, `clear` or `cancel` ends the run with 3, and leaves the copy.
 - A tenant whose stores show no owner, two owners or three copies, as after a lost disk or a restore by hand, isn't opened.
 - A loss that's found late isn't remembered. Once a restored owner has reached the version of a copy that was away, that copy is just unusable, and `clear` removes it.

@@ -356,6 +356,8 @@ fn Tenant.plan_return(self) -> List<Writes> {
 // kill leaves the move as it was.
 fn Tenant.update_source(edit self, take bridge: List<Writes>) {
   proved require @move is :draining(retired) and transfer.reaches(@owner.records, retired, bridge)
+
+  // Only a cancel takes the source past these snapshots, and it then succeeds or ends the run.
   require @move is :draining(behind)
     and every _, transaction in @owner.running { behind.latest() <= transaction.snapshot }
   claim every id: Text {
