@@ -1,7 +1,7 @@
 # Notes
 
 ## Open questions
-- **Should `cancel` be refused once the destination has been used?** The ticket doesn't say what becomes of commits made since the switch, or of transactions running at the destination. Here `cancel` brings both back to the source, which keeps rules 1 to 5.
+None.
 
 ## Rules that must always hold
 1. Two overlapping transactions that write the same record never both commit, even from different stores.
