@@ -1678,3 +1678,59 @@ test "a cancel is refused if the source has another history than a restored owne
     expect (log_in("east"), log_in("west")) == logs
   })
 }
+
+// None of these is a saved log, and no kill leaves any of these folders.
+const unlogged_files: List<(Text, Text)> = [
+  ("a.handover/backup/log.0", "a backup\n"),
+  ("b.handover/log.0.gz", "an archive\n"),
+  ("b.handover/log.1.gz", "an archive\n"),
+  ("d.handover/log.0", ""),
+  ("d.handover/log.1", ""),
+  ("d.handover/plan.txt", "not the program's\n"),
+]
+
+test "a folder with no saved log is kept, unless a kill could have left it" with scenarios {
+  scenarios.run(main, autostart: false, () => {
+    for (name, contents) in unlogged_files { write_file("data/east/{name}", contents) }
+    for name in ["log.0", "log.1"] { write_file("data/east/e.handover/{name}", "") }
+
+    ended = run_script("create c east\nlist east\ncreate a west\ncreate e west\nevacuate east west")
+    expect ended.stdout.lines() == [
+      "c: created in east",
+      "a: can't be opened",
+      "b: can't be opened",
+      "c: in east",
+      "d: can't be opened",
+      "store east: open, 4 tenants",
+      "a: refused, east can't be read and may have it",
+      "e: created in west",
+      "store east: evacuating to west, 4 tenants",
+      "a: can't be opened",
+      "store east: closed, 4 tenants",
+    ]
+    expect ended.exit_code == 1 and ended.stderr.contains("data/east/b.handover")
+    expect run_script("status b").exit_code == 3
+
+    for (name, contents) in unlogged_files {
+      expect scenarios.read_file("data/east/{name}") == contents
+    }
+
+    expect not has_log("east", "a") and not has_log("east", "b") and not has_log("east", "e")
+  })
+}
+
+test "beside an owner, a folder with no saved log is an unusable copy" with scenarios {
+  unusable = "a: in east, the copy in north is unusable and can be cleared"
+  with_tenants("a", () => {
+    write_file("data/north/a.handover/backup/log.0", "a backup\n")
+    ended = run_script("status a\nlist north\nclear a\nlist north")
+    expect ended.stdout.lines() == [
+      unusable,
+      unusable,
+      "store north: open, 1 tenant",
+      "a: in east",
+      "store north: open, 0 tenants",
+    ]
+    expect ended.exit_code == 0 and ended.stderr.contains("data/north/a.handover")
+  })
+}
