@@ -19,6 +19,7 @@ None.
 13. Once `cancel` has reported a tenant back in its source, later runs find it there until it's moved again.
 14. A refused `cancel` changes nothing.
 15. An evacuation never clears an unusable copy.
+16. Opening a tenant never removes a file that the program didn't write, except to finish a `clear` or `cancel`.
 
 ## Other rules
 - Transactions have snapshot isolation, so only writes conflict. Deleting a record that isn't set counts as a write.
@@ -37,6 +38,8 @@ None.
 - A cancel that a kill left half made is completed when the tenant is next opened, even if its source's store was closed while the tenant couldn't be.
 - Once a move is canceled, a conflict with a commit that was made at its destination names the source.
 - After a kill, a move that had saved nothing yet is canceled.
+- A folder with no saved log that appears during a run makes a `move` into its store fail, and is then an unusable copy.
+- STORE/.trash.handover is the program's own, and whatever is in it is removed.
 - A commit that's larger than the batch is sent whole, in one step.
 - `resume` and `wait` just print the status if no move is under way, or it has switched.
 - If a move's store can't be made at all, the move fails and leaves nothing to cancel.

@@ -1,13 +1,18 @@
 // The files of one store's copy of a tenant: a log whose entries rebuild its role and its records.
 // Each entry is saved whole or not at all, and is on the disk when the call that adds it returns.
+part leftovers
+
 import bytes { Bytes }
+import error
+import file_details
+import io
 import system { LogLevel, LogRecord }
 import server/wal
 import ./contents { Contents }
 import ./history { Version }
 import ./records { Page, Records, Writes, is_after }
 import ./roles { Role, Standing }
-import ./stores { Place }
+import ./stores { Place, StoreError }
 
 const log_name = "log"
 const records_per_checkpoint_page = 1000
@@ -205,6 +210,7 @@ fn put_entry(put: fn([u8]), edit written: ProofOnly<Contents>, entry: Entry) {
 }
 
 fn open_log(place: Place, replay: fn([u8]) -> Bool) -> wal.BlockingLog {
+  check_folder(place)
   var log = wal.open_blocking(place.folder(), log_name, replay) catch e { fail place.error("{e}") }
   log.set_checkpoint_size(place.root.compaction_bytes)
 

@@ -127,6 +127,19 @@ pub fn Place.empty_trash(self) {
   }
 }
 
+// Lends an empty folder in this store. It's the trash, so that what a kill leaves there is removed.
+pub fn Place.with_scratch<E>(self, use: fn(Path) -> Bool fails E) -> Bool {
+  @empty_trash()
+  io.make_folders(@trash())
+  answer = use(@trash()) catch e {
+    @empty_trash()
+    fail e
+  }
+
+  @empty_trash()
+  answer
+}
+
 fn Place.home(self) -> Store { Store { root: @root, name: @store } }
 
 fn Place.trash(self) -> Path { "{@root.path}/{@store}/.trash.handover" }
