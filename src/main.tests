@@ -1734,3 +1734,48 @@ test "beside an owner, a folder with no saved log is an unusable copy" with scen
     expect ended.exit_code == 0 and ended.stderr.contains("data/north/a.handover")
   })
 }
+
+test "one failed sync doesn't let a cancel remove the source" with scenarios {
+  with_records(() => {
+    expect run_script("move acme west").exit_code == 0
+    ended = run_with_meddling("", () => {
+      main_host().edit_disk(disk => { disk.failing_syncs = 1 })
+    }, "cancel acme")
+
+    expect ended.stdout == "acme: refused, the copy in east is unusable\n" and ended.exit_code == 1
+    expect_transcript("cancel acme\n> acme: in east")
+  })
+}
+
+test "cancel and move are refused until an unusable copy is cleared" with scenarios {
+  refused = "a: refused, the copy in north is unusable"
+  script = """
+    begin t a
+    put t k v
+    cancel a
+    move a west
+    evacuate east west
+    commit t
+    clear a
+    move a west
+    wait a
+    """
+  with_tenants("a", () => {
+    spoil_copy("north", "a")
+    ended = run_script(script)
+    expect ended.exit_code == 1
+    expect ended.stdout.lines() == [
+      "t: began in east at version 0",
+      refused,
+      refused,
+      "store east: evacuating to west, 1 tenant",
+      refused,
+      "store east: closed, 1 tenant",
+      "t: committed as version 1",
+      "a: in east",
+      "a: in east, copying version 1 to west, 0 records so far",
+      "a: in east, west is catching up, 0 writes behind",
+      "a: in west, east can be cleared",
+    ]
+  })
+}
