@@ -318,6 +318,9 @@ pub fn Tenant.cancel_move(edit self) {
     @owner.store() == source.store() and @is_accepting() and @move is :idle | :stranded(_)
   }
 
+  // Only a copy that's known to be the move's destination is removed, and so never its source.
+  claim before Place.remove(removed) { (old self).destination() == removed.store }
+
   // A refusal changes nothing.
   claim if (fails Refusal) or (fails StoreClosed) or (fails SourceLost) {
     identical(self, old self)

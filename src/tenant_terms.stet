@@ -88,6 +88,15 @@ pub spec fn Tenant.current(self, key: Text) -> Record? { @owner.records.get(key,
 
 pub spec fn Tenant.is_accepting(self) -> Bool { @owner.role() is :owner }
 
+// The store that the move is going to, or has gone to. Nothing is known of an unusable copy.
+pub spec fn Tenant.destination(self) -> Name? {
+  match @move {
+    :sending(copied) => copied.store()
+    :draining(_) => @owner.store()
+    :idle | :stranded(_) => none
+  }
+}
+
 pub spec fn Tenant.has_one_owner(self) -> Bool {
   match @move {
     :sending(other) | :draining(other) =>
