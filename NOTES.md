@@ -20,6 +20,7 @@ None.
 14. A refused `cancel` changes nothing.
 15. An evacuation never clears an unusable copy.
 16. Opening a tenant never removes a file that the program didn't write, except to finish a `clear` or `cancel`.
+17. `cancel` never removes a move's source.
 
 ## Other rules
 - Transactions have snapshot isolation, so only writes conflict. Deleting a record that isn't set counts as a write.
@@ -43,16 +44,16 @@ None.
 - A commit that's larger than the batch is sent whole, in one step.
 - `resume` and `wait` just print the status if no move is under way, or it has switched.
 - If a move's store can't be made at all, the move fails and leaves nothing to cancel.
-- If the destination fails before the switch, the move stops and transactions go on. Its copy is reported as unusable, and `cancel` or `clear` removes it. The next run can resume it instead, if it can be read, its records agree with the source's, and the source still has the commits that it lacks.
+- If the destination fails before the switch, the move stops and transactions go on. Its copy is reported as unusable, and `clear` removes it. The next run can resume it instead, if it can be read, its records agree with the source's, and the source still has the commits that it lacks.
 - A store that can't be read doesn't stop transactions on tenants that other stores own. Since it may hold a copy, a tenant with no move under way reports it as an unusable copy. If there are several, they're reported and cleared one at a time, and the tenant can't move until all have been.
 - A dead store, or a symbolic link with a store's name, blocks creates and new moves until it's removed from the data folder.
 - If no readable store has a tenant and some store can't be read, `create` is refused, naming the alphabetically first. Other statements about that tenant exit with 3.
 - If a write fails in the owner's store, or as the two stores change roles, the run ends as if it were killed, with every tenant's transactions. The owner accepts that exception to rule 2. The commit, switch or cancel that was being saved may have been made.
-- If a store comes back during a run with a copy that's ahead of the owner, `clear` or `cancel` ends the run with 3, and leaves the copy.
+- If a store comes back during a run with a copy that's ahead of the owner, `clear` ends the run with 3, and leaves the copy.
 - A tenant whose stores show no owner, two owners or three copies, as after a lost disk or a restore by hand, isn't opened.
 - A loss that's found late isn't remembered. Once a restored owner has reached the version of a copy that was away, that copy is just unusable, and `clear` removes it.
 - A move whose copy was unusable, or whose tenant couldn't be opened, doesn't keep its destination from closing. If it later turns out to be paused, `step`, `wait` and `resume` are refused while that store is closed.
 - An evacuation comes to a tenant that can't be opened when it would be the next to move. The store's line counts it.
-- A `pause` or `cancel` that's refused doesn't stop an evacuation, and nor does `move … paused`, or a `clear` of yours that fails. A `cancel` of an unusable copy stops the evacuation of the owner's store.
-- If STORE owns a tenant that has an unusable copy elsewhere, the evacuation's `move` is refused, and it stops.
+- A `pause` or `cancel` that's refused doesn't stop an evacuation, and nor does `move … paused`, or a `clear` of yours that fails.
+- If STORE owns a tenant that has an unusable copy elsewhere, the evacuation's `move` is refused, naming that copy, and it stops.
 - If closing or reopening a store can't be saved, the statement prints `store east: failed, ` and the reason, and counts as a refusal. The store may then be open or closed.

@@ -273,7 +273,7 @@ fn run_with_failure(before: Str, good_changes: Int, after: Str) -> (Int?, List<T
 test "a destination that fails stops the move, and not the script" with scenarios {
   before = "begin t acme\nput t a 2\nmove acme west paused\n{each("", "step acme")}"
   order = each("step", "resume", "wait")
-  after = "{order} acme\ncommit t\n{each("cancel", "clear")} acme"
+  after = "{order} acme\ncommit t\ncancel acme\nclear acme"
   with_records(() => {
     (exit_code, printed) = run_with_failure(before, 0, after)
     lines = printed[if order == "resume" { 1 } else { 0 }..]  // It prints the status first.
@@ -281,6 +281,7 @@ test "a destination that fails stops the move, and not the script" with scenario
     expect lines[1..] == [
       "acme: in east, the copy in west is unusable and can be cleared",
       "t: committed as version 2",
+      "acme: refused, the copy in west is unusable",
       "acme: in east",
     ]
   })
@@ -497,7 +498,7 @@ test "a move isn't resumed if a compaction dropped commits that it lacks" with s
     > acme: refused, the copy in west is unusable
     status acme
     > acme: in east, the copy in west is unusable and can be cleared
-    cancel acme
+    clear acme
     > acme: in east
     """
   with_small_logs(() => {
@@ -519,7 +520,7 @@ test "a move isn't resumed if its copy has a commit that a restored source lacks
     > acme: refused, the copy in west is unusable
     status acme
     > acme: in east, the copy in west is unusable and can be cleared
-    cancel acme
+    clear acme
     > acme: in east
     """
   with_records(() => {
@@ -566,7 +567,7 @@ test "a tenant isn't lost by a move to a store that's unmounted" with scenarios 
   with_records(() => {
     expect run_script("create beta west").exit_code == 0
     unmount("west")
-    moved = run_script("move acme west\nwait acme\n{each("clear", "cancel")} acme")
+    moved = run_script("move acme west\nwait acme\ncancel acme\nclear acme")
     expect moved.exit_code == 1 and moved.stdout.contains("acme: store west failed, it's away")
     expect moved.stderr.contains("west: it's away")
 
@@ -775,7 +776,7 @@ test "a copy that's ahead isn't cleared if its store comes back during the run" 
     process.type_text("status acme\n")
     wait(1s)
     mount("west")
-    process.type_text("{each("clear", "cancel")} acme\n")
+    process.type_text("cancel acme\nclear acme\n")
     process.close_input()
     expect process.wait_for_exit(10s) == 3 and log_in("west") == ahead
     expect process.stderr().ends_with("is at version 1, but the copy in west is at version 2\n")
@@ -805,9 +806,12 @@ test "wait and resume are refused while the copy is unusable, and only then" wit
         "t: committed as version 2",
       ]
 
-    moved = run_script("cancel acme\nwait acme\nmove acme west\nwait acme\nresume acme\nclear acme")
-    expect moved.exit_code == 0
+    moved = run_script(
+      "cancel acme\nclear acme\nwait acme\nmove acme west\nwait acme\nresume acme\nclear acme"
+    )
+    expect moved.exit_code == 1
       and moved.stdout.lines() == [
+        "acme: refused, the copy in west is unusable",
         "acme: in east",
         "acme: in east",
         "acme: in east, copying version 2 to west, 0 records so far",
@@ -1234,10 +1238,8 @@ test "a turn that fails stops the evacuation" with scenarios {
 }
 
 test "an evacuation goes as far as a tenant that it can't open or move" with scenarios {
-  (spoiled, report) = each(
-    ("east", "b: can't be opened"),
-    ("north", "b: refused, its last move has to be cleared or canceled first"),
-  )
+  (spoiled, report) =
+    each(("east", "b: can't be opened"), ("north", "b: refused, the copy in north is unusable"))
   with_tenants("a b c", () => {
     spoil_copy(spoiled, "b")
     ended = run_script("evacuate east west")
@@ -1262,7 +1264,7 @@ test "an evacuation leaves an unusable copy for the script to clear" with scenar
   })
 }
 
-test "an evacuation ends by showing the unusable copies that weren't canceled" with scenarios {
+test "an evacuation ends by showing the unusable copies, which can't be canceled" with scenarios {
   with_tenants("a b c d", () => {
     for name in ["a", "b", "d"] {
       expect run_script("move {name} west").exit_code == 0
@@ -1270,17 +1272,18 @@ test "an evacuation ends by showing the unusable copies that weren't canceled" w
     }
 
     ended = run_script("cancel b\nevacuate east west")
-    expect ended.exit_code == 1 and has_log("east", "a") and not has_log("east", "b")
+    expect ended.exit_code == 1 and has_log("east", "a") and has_log("east", "b")
     expect ended.stdout.lines() == [
-      "b: in west",
-      "store east: evacuating to west, 3 tenants",
+      "b: refused, the copy in east is unusable",
+      "store east: evacuating to west, 4 tenants",
       "c: in east, copying version 0 to west, 0 records so far",
       "c: in east, west is catching up, 0 writes behind",
       "c: in west, east can be cleared",
       "c: in west",
       "a: {unusable_in_east}",
+      "b: {unusable_in_east}",
       "d: {unusable_in_east}",
-      "store east: closed, 2 tenants",
+      "store east: closed, 3 tenants",
     ]
   })
 }
@@ -1555,12 +1558,7 @@ test "whatever fails in a cancel after the switch, one store has every commit" w
     expect records == "{earlier}, e = 4 (version 4)"
       or (records == earlier and not printed.contains("committed"))
 
-    // A source that couldn't be opened is an unusable copy, which `cancel` removes.
-    if not has_log("east", "acme") {
-      expect ended.stderr.contains("can't read acme in east")
-      return expect_transcript("status acme\n> acme: in west")
-    }
-
+    expect has_log("east", "acme")
     if accepting_stores("after-recovery") != ["east"] {
       expect not printed.contains("acme: in east")
       expect_transcript("status acme\n> acme: in west, east can be cleared")

@@ -108,16 +108,17 @@ fn World.create(edit self, customer: Customer, store: Store) {
   }
 }
 
-// `wait` and `resume` are refused exactly when the status shows that the move can't go on.
+// `wait` and `resume` are refused exactly when the status shows an unusable copy, and `cancel` is
+// then refused too.
 fn World.obey(edit self, customer: Customer, order: Order) {
   statuses = @ask(customer, "status {customer}")
   printed = @ask(customer, "{order} {customer}")
-  if order is not :wait | :resume { return }
+  if order is not :wait | :resume | :cancel { return }
 
   status = statuses.last() else return
   match Store.all.first_where(store => status.contains("the copy in {store} is unusable")) {
     some(store) => expect printed == ["refused, the copy in {store} is unusable"]
-    none => expect not printed.any(line => line.starts_with("refused"))
+    none => expect order is :cancel or not printed.any(line => line.starts_with("refused"))
   }
 }
 

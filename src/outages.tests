@@ -7,7 +7,7 @@ import ./pacing { Pace }
 import ./recovery
 import ./replica { Replica }
 import ./stores { Name, Place, Root }
-import ./tenant { MoveFailed, Refusal, Tenant }
+import ./tenant { MoveFailed, Refusal, Tenant, UnusableCopy }
 
 with Fs, Disk, FileInfo, FileControl = FakeDisk.new()
 
@@ -65,7 +65,9 @@ fn take_step(edit acme: Tenant, step: Step) {
 
 fn expect_movable(edit acme: Tenant) {
   for _ in Store.all {
-    acme.cancel_move() catch Refusal(_) {}
+    if acme.move is not :stranded(_) {
+      acme.cancel_move() catch Refusal(_) {}
+    }
   }
 
   for _ in Store.all {
@@ -89,7 +91,7 @@ fn check(steps: [Step]) {
 
     take_step(edit acme, step) catch failure {
       match failure {
-        Refusal(_) | MoveFailed(_) => {}
+        Refusal(_) | UnusableCopy(_) | MoveFailed(_) => {}
         else => panic("the owner's store works")
       }
     }

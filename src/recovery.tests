@@ -159,7 +159,7 @@ test "clearing one store that couldn't be read doesn't forget the copy in anothe
   Fs.denied = []
 
   acme.clear()
-  expect acme.start_move("south", Pace {}) fails :unfinished_move
+  expect acme.start_move("south", Pace {}) fails tenant.UnusableCopy { store: "west" }
   acme.clear()
   expect acme.move is :idle and not place("west").exists()
 }
@@ -199,7 +199,7 @@ test "a copy isn't removed if it's the owner's own folder under another name" {
   leave_copy("east", :owner)
   file_details.make_symlink("east", "data/west")
   var acme = open_acme()
-  expect acme.cancel_move() fails tenant.MoveFailed {
+  expect acme.clear() fails tenant.MoveFailed {
     cause: StoreError { reason: "it's another name for east", .. },
   }
 }

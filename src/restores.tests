@@ -8,7 +8,7 @@ import ./recovery
 import ./replica { Replica }
 import ./roles { Standing }
 import ./stores { Place, Root }
-import ./tenant { MoveFailed, Refusal, Tenant }
+import ./tenant { MoveFailed, Refusal, Tenant, UnusableCopy }
 
 with Fs, Disk, FileInfo, FileControl = FakeDisk.new()
 
@@ -104,7 +104,7 @@ fn check(steps: [Step]) {
     version = acme.owner.latest()
     ahead = copies_after(version)
     take_step(edit acme, step) catch failure {
-      expect failure is Refusal(_) | MoveFailed(_) or not ahead.is_empty()
+      expect failure is Refusal(_) | UnusableCopy(_) | MoveFailed(_) or not ahead.is_empty()
     }
 
     for (store, files) in ahead { expect files_in(store) == files }

@@ -12,15 +12,12 @@ import ./roles { LostCommits }
 import ./roster { Roster, Stage }
 import ./script { Control, Mistake, MoveRequest, Operation, Statement, StoreControl }
 import ./stores { Name, Place, Root, StoreClosed, StoreError }
-import ./tenant { MoveFailed, Outcome, Refusal, SourceLost, Tenant }
+import ./tenant { MoveFailed, Outcome, Refusal, SourceLost, Tenant, UnusableCopy }
 
 const killed_exit_code: u8 = 137  // what a shell reports for SIGKILL
 
 // Each open tenant holds files open, so beyond this many the idle ones are closed.
 const tenants_kept_open = 32
-
-// A move can't be resumed from the copy in this store.
-type UnusableCopy { store: Name }
 
 pub unique type Session {
   root: Root,

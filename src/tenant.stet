@@ -19,7 +19,7 @@ pub type Move =
   | idle
   | sending(destination: Replica)
   | draining(source: Replica)
-  | stranded(Place)  // This copy isn't the owner, and can't be used. It can only be removed.
+  | stranded(Place)  // This copy isn't the owner, and can't be used. It can only be cleared.
 
 pub type Outcome =
   | committed(Version)
@@ -35,6 +35,9 @@ pub table Refusal  | reason: Str {
   source_in_use    | "old transactions are still running at the source"
   source_disagrees | "the source's records don't agree with the owner's"
 }
+
+// Nobody can tell what the copy in this store was for, so it has to be cleared first.
+pub data UnusableCopy { store: Name }
 
 // The source's store has gone away since the tenant was opened, or its files were damaged.
 pub data SourceLost { cause: StoreError }
@@ -250,6 +253,7 @@ fn Tenant.publish(edit self, take writes: Writes) {
 }
 
 pub fn Tenant.start_move(edit self, store: Name, pace: Pace) {
+  if @move is :stranded(unusable) { fail UnusableCopy { store: unusable.store } }
   if @move is not :idle { fail Refusal.unfinished_move }
   if store == @owner.store() { fail Refusal.already_there }
   @check_open(store)
@@ -322,7 +326,7 @@ pub fn Tenant.cancel_move(edit self) {
   claim before Place.remove(removed) { (old self).destination() == removed.store }
 
   // A refusal changes nothing.
-  claim if (fails Refusal) or (fails StoreClosed) or (fails SourceLost) {
+  claim if (fails Refusal) or (fails StoreClosed) or (fails SourceLost) or (fails UnusableCopy) {
     identical(self, old self)
       and Journal.add_commits never called
       and Journal.set_role never called
@@ -341,7 +345,7 @@ pub fn Tenant.cancel_move(edit self) {
       @switch_back(to: store)
       @clear()
     }
-    :stranded(place) => @remove_copy(place)
+    :stranded(place) => fail UnusableCopy { store: place.store }
   }
 }
 

@@ -76,7 +76,7 @@ test "a destination that fails stops the move, and not the transactions" {
 
   tenant.write("old", "a", "mine")
   expect tenant.commit("old") == :committed(2) and tenant.owner.store() == "east"
-  tenant.cancel_move()
+  tenant.clear()
   tenant.move_to("west")
 }
 
@@ -91,8 +91,8 @@ test "a destination that fails as it's created has to be removed before the next
   var tenant = busy_tenant()
   Fs.failing_syncs = 1
   expect tenant.start_move("west", Pace {}) fails MoveFailed { .. }
-  expect tenant.start_move("north", Pace {}) fails :unfinished_move
-  tenant.cancel_move()
+  expect tenant.start_move("north", Pace {}) fails UnusableCopy { store: "west" }
+  tenant.clear()
   tenant.move_to("north")
 }
 
@@ -108,7 +108,8 @@ test "a cancel that failed can be repeated, and disturbs no transaction" {
   }
 
   Fs.failing_calls = []
-  if tenant.move is not :idle { tenant.cancel_move() }
+  if tenant.move is :draining(_) { tenant.cancel_move() }
+  if tenant.move is :stranded(_) { tenant.clear() }  // The destination couldn't be removed.
   expect tenant.owner.store() == "east" and tenant.owner.latest() == 2
   for id in ["old", "new"] {
     expect tenant.get(id, "a") == Seen { value: "first", version: 1 }
