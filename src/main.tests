@@ -1777,3 +1777,29 @@ test "cancel and move are refused until an unusable copy is cleared" with scenar
     ]
   })
 }
+
+test "a move to a plain file's name leaves no copy, and doesn't stop the next" with scenarios {
+  transcript = """
+    move a notes
+    > a: store notes failed, "data/notes": it isn't a folder
+    > a: in east
+    cancel a
+    > a: refused, no move is under way
+    evacuate east notes
+    > store east: evacuating to notes, 1 tenant
+    > a: store notes failed, "data/notes": it isn't a folder
+    > a: in east
+    > store east: closed, 1 tenant
+    evacuate east west
+    > store east: evacuating to west, 1 tenant
+    > a: in east, copying version 0 to west, 0 records so far
+    > a: in east, west is catching up, 0 writes behind
+    > a: in west, east can be cleared
+    > a: in west
+    > store east: closed, 0 tenants
+    """
+  with_tenants("a", () => {
+    write_file("data/notes", "x\n")
+    expect_transcript(transcript, exit_code: 1)
+  })
+}
