@@ -111,6 +111,16 @@ fn check(steps: [Step]) {
 
 test "no outage leaves a copy that's forgotten" (steps: List<Step>) { check(steps) }
 
+test "a move that fails to start reports a copy exactly when it left one" {
+  var acme = create_acme()
+  store: Name = if each(true, false) { each("west", "new") } else { each(BadStore.all).store }
+  Fs.failing_changes = [each(0..25)]
+  acme.start_move(store, Pace {}) catch MoveFailed(_) {}
+  Fs.failing_changes = []
+
+  expect acme.has_copy_in(store) == Fs.is_folder("data/{store}/acme.handover")
+}
+
 // Evenly drawn steps seldom let a move finish.
 fn draw_step(edit rng: random.Rng) -> Step {
   match rng.below(22) {
