@@ -43,7 +43,7 @@ None.
 - STORE/.trash.handover is the program's own, and whatever is in it is removed.
 - A commit that's larger than the batch is sent whole, in one step.
 - `resume` and `wait` just print the status if no move is under way, or it has switched.
-- If a move's store can't be made at all, the move fails and leaves nothing to cancel.
+- A move that fails before it has made its copy's folder leaves nothing to clear, unless its store can't be read.
 - If the destination fails before the switch, the move stops and transactions go on. Its copy is reported as unusable, and `clear` removes it. The next run can resume it instead, if it can be read, its records agree with the source's, and the source still has the commits that it lacks.
 - A store that can't be read doesn't stop transactions on tenants that other stores own. Since it may hold a copy, a tenant with no move under way reports it as an unusable copy. If there are several, they're reported and cleared one at a time, and the tenant can't move until all have been.
 - A dead store, or a symbolic link with a store's name, blocks creates and new moves until it's removed from the data folder.

@@ -261,7 +261,7 @@ pub fn Tenant.start_move(edit self, store: Name, pace: Pace) {
   place = Place { ..@owner.place(), store }
   plan = Plan { from: @owner.store(), pace }
   destination = Replica.create(place, :copying(plan), @owner.latest()) catch cause {
-    may_have_copy = place.is_listed() catch _ { true }
+    may_have_copy = (place.is_listed() and place.exists()) catch _ { true }
     if may_have_copy { @move = :stranded(place) }
     fail MoveFailed { cause }
   }

@@ -89,8 +89,9 @@ test "a move to a store that can't be made doesn't stop the next" {
 // Otherwise a move to a third store could leave three copies, and the tenant wouldn't open.
 test "a destination that fails as it's created has to be removed before the next move" {
   var tenant = busy_tenant()
-  Fs.failing_syncs = 1
+  Fs.failing_changes = [15]
   expect tenant.start_move("west", Pace {}) fails MoveFailed { .. }
+  expect Fs.is_folder("data/west/acme.handover")
   expect tenant.start_move("north", Pace {}) fails UnusableCopy { store: "west" }
   tenant.clear()
   tenant.move_to("north")
