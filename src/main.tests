@@ -1803,3 +1803,23 @@ test "a move to a plain file's name leaves no copy, and doesn't stop the next" w
     expect_transcript(transcript, exit_code: 1)
   })
 }
+
+test "only a move's destination is refused an evacuation, and not a store with an old copy"
+    with scenarios {
+  with_tenants("b", () => {
+    expect run_script("create a west\nmove a north paused").exit_code == 0
+    spoil_copy("east", "a")
+    ended = run_script("evacuate north west\nevacuate east west")
+    expect ended.exit_code == 1 and has_log("east", "a")
+    expect ended.stdout.lines() == [
+      "store north: refused, a is moving in",
+      "store east: evacuating to west, 2 tenants",
+      "b: in east, copying version 0 to west, 0 records so far",
+      "b: in east, west is catching up, 0 writes behind",
+      "b: in west, east can be cleared",
+      "b: in west",
+      "a: in west, copying version 0 to north, 0 records so far (paused)",
+      "store east: closed, 1 tenant",
+    ]
+  })
+}
