@@ -13,6 +13,10 @@ pub type Stage =
 
 // Returns none if the store has no copy of the tenant.
 pub fn stage_in(store: Name, customer: Tenant, is_moving: Bool) -> Stage? {
+  // A tenant is only moving in to its move's destination, and only leaves the store that owns it.
+  claim (result == :arriving) == (customer.move is :sending(_) and customer.destination() == store)
+  claim if result is some(:leaving | :ready) { customer.owner.store() == store }
+
   if not customer.has_copy_in(store) { return none }
 
   is_owner = customer.owner.store() == store
