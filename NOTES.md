@@ -53,6 +53,7 @@ None.
 - A tenant whose stores show no owner, two owners or three copies, as after a lost disk or a restore by hand, isn't opened.
 - A loss that's found late isn't remembered. Once a restored owner has reached the version of a copy that was away, that copy is just unusable, and `clear` removes it.
 - A move whose copy was unusable, or whose tenant couldn't be opened, doesn't keep its destination from closing. If it later turns out to be paused, `step`, `wait` and `resume` are refused while that store is closed.
+- While a tenant has a move, its status shows that, and not an unusable copy in a third store. Evacuating that store leaves the move alone until its source can be cleared, and then clears that source.
 - An evacuation comes to a tenant that can't be opened when it would be the next to move. The store's line counts it.
 - A `pause` or `cancel` that's refused doesn't stop an evacuation, and nor does `move … paused`, or a `clear` of yours that fails.
 - If STORE owns a tenant that has an unusable copy elsewhere, the evacuation's `move` is refused, naming that copy, and it stops.

@@ -22,9 +22,9 @@ pub fn stage_in(store: Name, customer: Tenant, is_moving: Bool) -> Stage? {
   is_owner = customer.owner.store() == store
   match customer.move {
     :draining(_) => if customer.can_clear_source() { :clearable } else { :waiting }
-    :sending(_) if not is_owner => :arriving
-    :sending(_) => if is_moving { :leaving } else { :ready }
-    :idle | :stranded(_) => if is_owner { :ready } else { :waiting }
+    :sending(destination) if destination.store() == store => :arriving
+    :sending(_) if is_owner and is_moving => :leaving
+    :sending(_) | :idle | :stranded(_) => if is_owner { :ready } else { :waiting }
   }
 }
 
