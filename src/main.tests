@@ -1823,3 +1823,69 @@ test "only a move's destination is refused an evacuation, and not a store with a
     ]
   })
 }
+
+test "each transaction scans its own snapshot, as records come and go during a move"
+    with scenarios {
+  old_scans = """
+    scan old
+    > old: a = 1 (version 1)
+    > old: b = 1 (version 1)
+    > old: c = 1 (version 1)
+    scan mid
+    > mid: b = 1 (version 1)
+    > mid: bb = y (version 2)
+    > mid: c = 1 (version 1)
+    """
+  transcript = """
+    begin old acme
+    > old: began in east at version 1
+    move acme west paused
+    > acme: in east, copying version 1 to west, 0 records so far (paused)
+    begin t acme
+    > t: began in east at version 1
+    delete t a
+    put t bb y
+    commit t
+    > t: committed as version 2
+    begin mid acme
+    > mid: began in east at version 2
+    begin t acme
+    > t: began in east at version 2
+    delete t b
+    delete t bb
+    put t a z
+    commit t
+    > t: committed as version 3
+    begin new acme
+    > new: began in east at version 3
+    put new bb mine
+    delete new c
+    {old_scans}
+    scan new
+    > new: a = z (version 3)
+    > new: bb = mine (uncommitted)
+    wait acme
+    > acme: in east, west is catching up, 5 writes behind
+    > acme: in west, 3 old transactions still in east
+    begin far acme
+    > far: began in west at version 3
+    delete far a
+    commit far
+    > far: committed as version 4
+    cancel acme
+    > acme: in east
+    {old_scans}
+    commit new
+    > new: committed as version 5
+    begin t acme
+    > t: began in east at version 5
+    scan t
+    > t: bb = mine (version 5)
+    put mid b late
+    commit mid
+    > mid: aborted, b was changed in east
+    > old: rolled back
+    > t: rolled back
+    """
+  with_records(() => expect_transcript(transcript))
+}

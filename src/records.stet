@@ -117,8 +117,10 @@ pub fn Records.page(self, snapshot: Version, after: Text?, limit: Int) -> Page {
   page
 }
 
-// Returns the keys that any snapshot has, in order, and perhaps some deleted ones.
-pub fn Records.keys(self) -> List<Text> { @by_key.keys() }
+// Returns this snapshot's keys, in order. It goes through those of every snapshot.
+pub fn Records.keys_at(self, snapshot: Version) -> List<Text> {
+  @by_key.iter().filter_map((key, changes) => changes.at(snapshot).map(_ => key))
+}
 
 pub fn Records.key_count(self) -> Int { @by_key.size }
 

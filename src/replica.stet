@@ -3,6 +3,7 @@
 import ./contents { Contents }
 import ./history { Version }
 import ./journal { Journal }
+import ./listings { Listings }
 import ./records { Page, Records, Writes }
 import ./roles { Role, Standing }
 import ./stores { Name, Place }
@@ -32,6 +33,7 @@ pub unique type Replica {
   journal: Journal,
   pub readonly records: Records,
   pub readonly running: Map<Text, Transaction> = Map(),  // by id
+  listings: Listings = Listings(),
 }
   // The log says just what memory does, after every call, even one that failed.
   claim @journal.saved.holds(@records)
@@ -111,10 +113,11 @@ pub fn Replica.get(self, id: Text, key: Text) -> Seen? {
 }
 
 // Returns every record that the transaction sees, in order of key.
-pub fn Replica.scan(self, id: Text) -> List<(Text, Seen)> {
+pub fn Replica.scan(edit self, id: Text) -> List<(Text, Seen)> {
   require @running.has(id)
 
-  var keys = @records.keys() + @running[id].writes.keys()
+  transaction = @running[id]
+  var keys = @listings.keys_at(@records, transaction.snapshot) + transaction.writes.keys()
   keys.sort()
   keys.dedup()
   keys.filter_map(key => (key, try @get(id, key)))
@@ -214,5 +217,8 @@ pub fn Replica.forget_before(edit self, needed: Version) {
 
   var horizon = needed
   for _, transaction in @running { horizon = min(horizon, transaction.snapshot) }
-  if horizon - @records.horizon >= @latest() - horizon { @records.forget_before(horizon) }
+  if horizon - @records.horizon >= @latest() - horizon {
+    @records.forget_before(horizon)
+    @listings.forget_before(horizon)
+  }
 }

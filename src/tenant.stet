@@ -127,7 +127,7 @@ pub fn Tenant.get(self, id: Text, key: Text) -> Seen? {
   @home(id).get(id, key)
 }
 
-pub fn Tenant.scan(self, id: Text) -> List<(Text, Seen)> {
+pub fn Tenant.scan(edit self, id: Text) -> List<(Text, Seen)> {
   require @is_running(id)
 
   @home(id).scan(id)

@@ -20,7 +20,8 @@ test "changes on both sides of the copy's position reach the destination" {
   source.save("d", "new")
 
   expect not advance(source, edit destination)
-  expect destination.records.keys() == ["b", "d", "f"] and destination.role() is :catching_up(_)
+  expect destination.records.keys_at(destination.latest()) == ["b", "d", "f"]
+    and destination.role() is :catching_up(_)
   expect not advance(source, edit destination) and destination.latest() == 5
   expect not advance(source, edit destination) and destination.latest() == 7
   expect advance(source, edit destination) and destination.latest() == 8
