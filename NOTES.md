@@ -26,7 +26,7 @@ None.
 - Transactions have snapshot isolation, so only writes conflict. Deleting a record that isn't set counts as a write.
 - There's no readable history. Each record shows the version that last wrote it, which a move preserves.
 - Names of tenants and stores have only a-z, 0-9, `_` and `-`, and a tenant's has at most 246 characters. A key or a transaction's id is any word. A value can't be empty, and loses the spaces around it.
-- A store is made when it's first named. It may be a mount point, but not a symbolic link, or a folder that has capitals on a disk that ignores them. If one store is mounted under two names, `cancel` and `clear` fail rather than remove the owner's copy.
+- A store is made when it's first named. It may be a mount point, but not a symbolic link, or a folder that has capitals on a disk that ignores them. If one store is mounted under two names, neither `cancel` nor `clear` removes the owner's copy.
 - A store counts as used from the first `create` or `move` into it, even one that's canceled.
 - A store that goes away during a run is noticed when a tenant is next opened, or a copy there is made or removed. If it comes back during a run, a tenant that was opened meanwhile reports an unusable copy there until that's cleared, or the tenant is opened again.
 - If a run can't note that an existing store is in use, as in a data folder that can't be written, it says so on standard error and goes on. No copy is made in a store that can't be noted.

@@ -181,6 +181,9 @@ fn Session.control(edit self, name: Name, control: Control) -> Bool {
 
 fn Session.try_control(edit self, name: Name, control: Control) {
   claim if succeeds and control is :wait { @has_trouble or @is_settled(name) }
+  claim before Place.remove(removed) {
+    if control is :cancel { (old @tenants).get(name)?.destination() == removed.store }
+  }
 
   if control is :step | :pause { @tenants[name].check_sending() }
   if control is :wait | :resume and @tenants[name].move is :stranded(place) {

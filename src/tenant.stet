@@ -324,6 +324,7 @@ pub fn Tenant.cancel_move(edit self) {
 
   // Only a copy that's known to be the move's destination is removed, and so never its source.
   claim before Place.remove(removed) { (old self).destination() == removed.store }
+  claim if old @move is :stranded(_) { fails UnusableCopy }
 
   // A refusal changes nothing.
   claim if (fails Refusal) or (fails StoreClosed) or (fails SourceLost) or (fails UnusableCopy) {
