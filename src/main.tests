@@ -3,7 +3,7 @@ import server/scenarios {
   CommandResult, check_all_or_nothing, check_concurrent, main_host, power_loss, read_file_bytes,
   run_command, start_command, wait, write_file,
 }
-import ./transcripts { expect_transcript, run_script }
+import ./transcripts { expect_transcript, run_script, run_with_failure, run_with_meddling }
 
 fn create_tenant() {
   write_file("show", "begin r acme\nscan r")
@@ -255,29 +255,15 @@ test "a tenant that's moving stays open, however many others are opened" with sc
   })
 }
 
-// Runs `before` and then `after` as one script. In `after`, the disk makes this many changes and
-// then fails one. Returns the exit code, and the lines that `after` printed.
-fn run_with_failure(before: Str, good_changes: Int, after: Str) -> (Int?, List<Text>) {
-  process = start_command("data")
-  process.type_text("{before}\n")
-  wait(1s)
-  printed = process.stdout()
-
-  main_host().edit_disk(disk => { disk.failing_changes = [good_changes] })
-  process.type_text("{after}\n")
-  process.close_input()
-  exit_code = process.wait_for_exit(10s)
-  (exit_code, process.stdout().trim_prefix(printed).lines().map(line => Text(line)))
-}
-
 test "a destination that fails stops the move, and not the script" with scenarios {
   before = "begin t acme\nput t a 2\nmove acme west paused\n{each("", "step acme")}"
   order = each("step", "resume", "wait")
   after = "{order} acme\ncommit t\ncancel acme\nclear acme"
   with_records(() => {
-    (exit_code, printed) = run_with_failure(before, 0, after)
+    ended = run_with_failure(before, 0, after)
+    printed = ended.stdout.lines()
     lines = printed[if order == "resume" { 1 } else { 0 }..]  // It prints the status first.
-    expect exit_code == 1 and lines[0].starts_with("acme: store west failed, ")
+    expect ended.exit_code == 1 and lines[0].starts_with("acme: store west failed, ")
     expect lines[1..] == [
       "acme: in east, the copy in west is unusable and can be cleared",
       "t: committed as version 2",
@@ -291,7 +277,7 @@ test "the next run can resume a move whose destination failed, with later commit
   before = "move acme west batch=2 lag=0 paused{"\nstep acme".repeat(each(0..=2))}"
   after = "step acme\nbegin t acme\ndelete t a\nput t c 2\ncommit t"
   with_records(() => {
-    expect run_with_failure(before, each(0, 1), after).0 == 1
+    expect run_with_failure(before, each(0, 1), after).exit_code == 1
     expect run_script("wait acme\nclear acme").stdout.ends_with("acme: in west\n")
     expect saved_records() == "b = 1 (version 1), c = 2 (version 2)"
   })
@@ -304,16 +290,16 @@ test "a failure as the stores change roles ends the run, before it can commit" w
   // The last step saves three entries, each with a write, a sync and a note that it was synced.
   (good_changes, owner) = each((3, "east"), (4, "east"), (6, "west"), (7, "west"))
   with_records(() => {
-    (exit_code, lines) = run_with_failure(before, good_changes, after)
-    expect exit_code == 3 and not lines.any(line => line.starts_with("t: "))
+    ended = run_with_failure(before, good_changes, after)
+    expect ended.exit_code == 3 and not ended.stdout.lines().any(line => line.starts_with("t: "))
     expect_transcript("begin r acme\n> r: began in {owner} at version 1\n> r: rolled back")
   })
 }
 
 test "a commit that can't be saved ends the run, and isn't reported" with scenarios {
   with_records(() => {
-    (exit_code, lines) = run_with_failure("begin t acme\nput t a 2", 0, "commit t\nstatus acme")
-    expect exit_code == 3 and lines.is_empty()
+    ended = run_with_failure("begin t acme\nput t a 2", 0, "commit t\nstatus acme")
+    expect ended.exit_code == 3 and ended.stdout == ""
   })
 }
 
@@ -617,14 +603,8 @@ test "a store that goes away during a run is neither written nor cleared" with s
     ("move acme west paused", "cancel acme"),
   )
   with_records(() => {
-    process = start_command("data")
-    process.type_text("{before}\n")
-    wait(1s)
-    unmount("west")
-    process.type_text("{after}\n")
-    process.close_input()
-    expect process.wait_for_exit(10s) == 1
-    expect process.stderr() == "handover: store west: it's away\n"
+    ended = run_with_meddling(before, () => unmount("west"), after)
+    expect ended.exit_code == 1 and ended.stderr == "handover: store west: it's away\n"
     mount("west")
   })
 }
@@ -772,14 +752,9 @@ test "a copy that's ahead isn't cleared if its store comes back during the run" 
     ahead = log_in("west")
     unmount("west")
 
-    process = start_command("data")
-    process.type_text("status acme\n")
-    wait(1s)
-    mount("west")
-    process.type_text("cancel acme\nclear acme\n")
-    process.close_input()
-    expect process.wait_for_exit(10s) == 3 and log_in("west") == ahead
-    expect process.stderr().ends_with("is at version 1, but the copy in west is at version 2\n")
+    ended = run_with_meddling("status acme", () => mount("west"), "cancel acme\nclear acme")
+    expect ended.exit_code == 3 and log_in("west") == ahead
+    expect ended.stderr.ends_with("is at version 1, but the copy in west is at version 2\n")
   })
 }
 
@@ -865,17 +840,16 @@ test "clear and cancel keep the copy, and end the run, if the owner's files are 
     ("move acme west paused\nstep acme", "cancel", "east", "west"),
   )
   with_records(() => {
-    process = start_command("data")
-    process.type_text("{before}\n")
-    wait(1s)
-    (printed, kept) = (process.stdout(), log_in(other))
-    if each(false, true) { spoil_copy(owner, "acme") } else { unmount(owner) }
+    var kept = List<u8>()
+    ended = run_with_meddling(before, () => {
+      kept = log_in(other)
+      if each(false, true) { spoil_copy(owner, "acme") } else { unmount(owner) }
+    }, "{order} acme\nstatus acme")
 
-    process.type_text("{order} acme\nstatus acme\n")
-    process.close_input()
-    expect process.wait_for_exit(10s) == 3 and process.stdout() == printed
-    expect process.stderr()
-      .contains("acme keeps its other copy, since the files of its owner, {owner},")
+    expect ended.exit_code == 3 and ended.stdout == ""
+    expect ended.stderr.contains(
+      "acme keeps its other copy, since the files of its owner, {owner},"
+    )
     expect log_in(other) == kept
   })
 }
@@ -1032,9 +1006,9 @@ test "a move that was out of sight as its destination closed can't go on" with s
 
 test "a store that can't be closed isn't reported closed, and transactions go on" with scenarios {
   with_records(() => {
-    (exit_code, lines) =
-      run_with_failure("begin t acme\nput t a 2", 0, "evacuate east west\ncommit t")
-    expect exit_code == 1 and lines[0].starts_with("store east: failed, ")
+    ended = run_with_failure("begin t acme\nput t a 2", 0, "evacuate east west\ncommit t")
+    lines = ended.stdout.lines()
+    expect ended.exit_code == 1 and lines[0].starts_with("store east: failed, ")
     expect lines[1..] == ["t: committed as version 2"]
   })
 }
@@ -1215,8 +1189,9 @@ test "a tenant that can't be opened stops an evacuation, and not the script" wit
 test "a move out that fails stops the evacuation, and not the script" with scenarios {
   after = "{each("put t b 2", "step acme", "wait acme")}\ncommit t"
   with_records(() => {
-    (exit_code, lines) = run_with_failure("begin t acme\nput t a 2\nevacuate east west", 0, after)
-    expect exit_code == 1 and lines[0].starts_with("acme: store west failed, ")
+    ended = run_with_failure("begin t acme\nput t a 2\nevacuate east west", 0, after)
+    lines = ended.stdout.lines()
+    expect ended.exit_code == 1 and lines[0].starts_with("acme: store west failed, ")
     expect lines[1..] == [
       "acme: in east, the copy in west is unusable and can be cleared",
       "store east: closed, 1 tenant",
@@ -1228,8 +1203,9 @@ test "a move out that fails stops the evacuation, and not the script" with scena
 test "a turn that fails stops the evacuation" with scenarios {
   with_records(() => {
     before = "begin t acme\nevacuate east west\nwait acme"
-    (exit_code, lines) = run_with_failure(before, 0, "rollback t")
-    expect exit_code == 1 and lines[2].starts_with("acme: store east failed, ")
+    ended = run_with_failure(before, 0, "rollback t")
+    lines = ended.stdout.lines()
+    expect ended.exit_code == 1 and lines[2].starts_with("acme: store east failed, ")
     expect lines[3..] == [
       "acme: in west, the copy in east is unusable and can be cleared",
       "store east: closed, 1 tenant",
@@ -1299,27 +1275,23 @@ test "an evacuation shows a copy that's left as it is now, if its tenant was clo
   with_tenants("a", () => {
     expect run_script("move a west").exit_code == 0
     spoil_copy("east", "a")
-    process = start_command("data")
-    process.type_text("evacuate east west\n{others}\n")
-    wait(1s)
-    remove_by_hand("data/{removed}/a.handover")
-    process.close_input()
-    expect process.wait_for_exit(10s) == exit_code
-    expect process.stdout().ends_with("tenant39: created in north\n{ending}\n")
+    before = "evacuate east west\n{others}"
+    ended = run_with_meddling(before, () => remove_by_hand("data/{removed}/a.handover"))
+    expect ended.exit_code == exit_code
+    expect (ended.earlier + ended.stdout).ends_with("tenant39: created in north\n{ending}\n")
   })
 }
 
 test "an evacuation keeps a source whose destination's files are lost" with scenarios {
   with_records(() => {
-    process = start_command("data")
-    process.type_text("begin t acme\nevacuate east west\nwait acme\n")
-    wait(1s)
-    kept = log_in("east")
-    remove_by_hand("data/west/acme.handover")
-    process.close_input()
-    expect process.wait_for_exit(10s) == 3 and log_in("east") == kept
-    expect process.stderr()
-      .contains("acme keeps its other copy, since the files of its owner, west,")
+    var kept = List<u8>()
+    ended = run_with_meddling("begin t acme\nevacuate east west\nwait acme", () => {
+      kept = log_in("east")
+      remove_by_hand("data/west/acme.handover")
+    })
+
+    expect ended.exit_code == 3 and log_in("east") == kept
+    expect ended.stderr.contains("acme keeps its other copy, since the files of its owner, west,")
   })
 }
 
@@ -1328,13 +1300,10 @@ test "a tenant whose folder vanishes isn't taken as evacuated" with scenarios {
   puts = List.filled_by(50, number => "put t key{number} 1").join("\n")
   with_tenants("a b", () => {
     // While a is copied, the others push b out of memory.
-    process = start_command("data")
-    process.type_text("begin t a\n{puts}\ncommit t\nevacuate east west batch=1\n{others}\n")
-    wait(1s)
-    remove_by_hand("data/east/b.handover")
-    process.close_input()
-    expect process.wait_for_exit(10s) == 1
-    expect process.stdout().ends_with("b: can't be opened\nstore east: closed, 1 tenant\n")
+    before = "begin t a\n{puts}\ncommit t\nevacuate east west batch=1\n{others}"
+    ended = run_with_meddling(before, () => remove_by_hand("data/east/b.handover"))
+    expect ended.exit_code == 1
+    expect ended.stdout.ends_with("b: can't be opened\nstore east: closed, 1 tenant\n")
   })
 }
 
@@ -1574,24 +1543,6 @@ test "whatever fails in a cancel after the switch, one store has every commit" w
 // t is running at the destination, which has a commit that the source lacks.
 const used_destination = "move acme west\nwait acme\n{second_commit}\nbegin t acme\nput t b 3"
 
-// Like `run_with_failure`, but it calls `meddle` between the two parts.
-fn run_with_meddling(before: Str, meddle: fn(), after: Str) -> CommandResult {
-  process = start_command("data")
-  process.type_text("{before}\n")
-  wait(1s)
-  printed = process.stdout()
-
-  meddle()
-  process.type_text("{after}\n")
-  process.close_input()
-  exit_code = process.wait_for_exit(10s) else panic("the run didn't end")
-  CommandResult {
-    exit_code,
-    stdout: process.stdout().trim_prefix(printed),
-    stderr: process.stderr(),
-  }
-}
-
 test "a cancel writes nothing while either store is away" with scenarios {
   (store, report) = each(
     ("east", "acme: refused, the copy in east can't be read back\n"),
@@ -1626,8 +1577,9 @@ test "a cancel keeps both copies, and ends the run, if the destination's log was
 test "a source that fails stops a cancel, and not a transaction or an evacuation" with scenarios {
   before = "begin old acme\n{used_destination}\nevacuate west north"
   with_records(() => {
-    (exit_code, lines) = run_with_failure(before, each(0, 1), "cancel acme\ncommit t\ncancel acme")
-    expect exit_code == 1 and lines[0].starts_with("acme: store east failed, ")
+    ended = run_with_failure(before, each(0, 1), "cancel acme\ncommit t\ncancel acme")
+    lines = ended.stdout.lines()
+    expect ended.exit_code == 1 and lines[0].starts_with("acme: store east failed, ")
     expect lines[1..] == [
       "acme: in west, 1 old transaction still in east",
       "t: committed as version 3",
