@@ -3,18 +3,23 @@ import server/scenarios {
   CommandResult, check_all_or_nothing, check_concurrent, main_host, power_loss, read_file_bytes,
   run_command, start_command, wait, write_file,
 }
-import ./transcripts { expect_transcript, run_script, run_with_failure, run_with_meddling }
-
-fn create_tenant() {
-  write_file("show", "begin r acme\nscan r")
-  expect_transcript("create acme east\n> acme: created in east")
+import ./end_to_end/by_hand {
+  accepting_stores, has_log, is_compacted, log_in, mount, remove_by_hand, spoil_copy, unmount,
+}
+import ./end_to_end/scenes {
+  expect_closed, first_records, many_others, many_puts, padding, saved_records, second_commit,
+  with_records, with_small_logs, with_tenant, with_tenants,
+}
+import ./end_to_end/transcripts {
+  expect_transcript, run_script, run_with_failure, run_with_meddling,
 }
 
-fn with_tenant(scene: fn()) {
-  scenarios.run(main, autostart: false, () => {
-    create_tenant()
-    scene()
-  })
+// Only this file can name main, so every scene starts here.
+pub fn with_empty_folder(scene: fn(), compaction_bytes: Int? = none) {
+  match compaction_bytes {
+    none => scenarios.run(main, autostart: false, scene)
+    some(size) => scenarios.run(() => command(compaction_bytes: size), autostart: false, scene)
+  }
 }
 
 test "the first to commit wins, and only commits outlast a kill" with scenarios {
@@ -87,18 +92,6 @@ test "two runs at once act as if one ran after the other" with scenarios {
     write_file("first", "begin t acme\nget t a\nput t a 1\ncommit t")
     write_file("second", "begin t acme\nget t a\nput t a 2\ncommit t")
     check_concurrent("data first", "data second", reads: ["data show"], busy: ["busy"])
-  })
-}
-
-fn add_records() {
-  expect run_script("begin t acme\nput t a 1\nput t b 1\nput t c 1\ncommit t").exit_code == 0
-}
-
-// acme is in east at version 1, with the records a, b and c.
-fn with_records(scene: fn()) {
-  with_tenant(() => {
-    add_records()
-    scene()
   })
 }
 
@@ -232,20 +225,17 @@ test "a refusal leaves the move and the transactions running" with scenarios {
 }
 
 test "a tenant that's in use stays open, however many others are opened" with scenarios {
-  others = List.filled_by(40, number => "create tenant{number} north").join("\n")
   move = each("", "move acme west\nwait acme")
   with_records(() => {
-    ended = run_script("begin t acme\nput t a 2\n{move}\n{others}\nstatus tenant0\ncommit t")
+    ended = run_script("begin t acme\nput t a 2\n{move}\n{many_others}\nstatus tenant0\ncommit t")
     expect ended.exit_code == 0
     expect ended.stdout.contains("tenant0: in north\nt: committed as version 2\n")
   })
 }
 
 test "a tenant that's moving stays open, however many others are opened" with scenarios {
-  puts = List.filled_by(50, number => "put t key{number} 1").join("\n")
-  others = List.filled_by(40, number => "create tenant{number} north").join("\n")
   with_tenant(() => {
-    ended = run_script("begin t acme\n{puts}\ncommit t\nmove acme west batch=1\n{others}")
+    ended = run_script("begin t acme\n{many_puts}\ncommit t\nmove acme west batch=1\n{many_others}")
     expect ended.exit_code == 0
     expect ended.stdout.lines().last_items(3) == [
       "tenant39: created in north",
@@ -314,20 +304,6 @@ test "a second run is refused while the folder is in use, even for another tenan
   })
 }
 
-// Copies each store to a data folder of its own, and returns those that accept a transaction there.
-fn accepting_stores(folder: Str) -> List<Str> {
-  ["east", "west"].filter(store => {
-    for file in ["log.0", "log.1"] {
-      path = "{store}/acme.handover/{file}"
-      if read_file_bytes("data/{path}") is some(saved) {
-        write_file("{folder}-{store}/{path}", saved)
-      }
-    }
-
-    run_command("{folder}-{store}", input: "begin t acme").exit_code == 0
-  })
-}
-
 // It commits during the copy, during the catch-up, and from each side after the switch.
 const busy_move = """
   begin old acme
@@ -358,11 +334,6 @@ table busy_move_records(version: Int) -> Str {
   3    => "a = 1 (version 1), b = 2 (version 2)"
   4    => "a = 1 (version 1), b = 4 (version 4)"
   else => "a = 5 (version 5), b = 4 (version 4), d = 5 (version 5)"
-}
-
-fn saved_records() -> Text {
-  lines = run_command("data show").stdout.lines().filter(line => line.contains(" = "))
-  lines.map(line => line.trim_prefix("r: ")).join(", ")
 }
 
 // The script has to make the same commits as `busy_move`.
@@ -408,24 +379,6 @@ test "whatever fails, a copy is created or removed whole" with scenarios {
     write_file("status", "status acme\nstatus beta")
     check_all_or_nothing("data", statement, reads: ["data status", "data show"])
   })
-}
-
-// Like `with_records`, but a log is compacted once it has grown by 500 bytes.
-fn with_small_logs(scene: fn()) {
-  scenarios.run(() => command(compaction_bytes: 500), autostart: false, () => {
-    create_tenant()
-    add_records()
-    scene()
-  })
-}
-
-// Makes t's commit large enough to compact a small log, and changes no record.
-const padding = "delete t {"long-key".repeat(100)}"
-
-// A log has two files, and its first compaction fills the second and empties the first.
-fn is_compacted(store: Str) -> Bool {
-  sizes = [0, 1].map(file => read_file_bytes("data/{store}/acme.handover/log.{file}")?.size else 0)
-  sizes[1] > sizes[0]
 }
 
 const compacting_move = busy_move
@@ -527,25 +480,9 @@ test "a tenant isn't lost in a folder with capitals, on a disk that ignores them
     main_host().edit_disk(disk => { disk.ignores_case = true })
     write_file("data/West/notes", "")
     moved = run_script("move acme west\nwait acme\nclear acme")
-    expect saved_records() == "a = 1 (version 1), b = 1 (version 1), c = 1 (version 1)"
+    expect saved_records() == first_records
     expect moved.exit_code == 1 and moved.stdout.starts_with("acme: store west failed, ")
     expect run_script("create beta west").exit_code == 3
-  })
-}
-
-// Takes the store's files elsewhere, and leaves an empty folder.
-fn unmount(store: Str) {
-  main_host().run_function(() => {
-    io.rename("data/{store}", "./{store}-disk")
-    io.make_folders("data/{store}")
-  })
-}
-
-// This fails if anything was written to the empty folder.
-fn mount(store: Str) {
-  main_host().run_function(() => {
-    io.remove("data/{store}")
-    io.rename("./{store}-disk", "data/{store}")
   })
 }
 
@@ -558,7 +495,7 @@ test "a tenant isn't lost by a move to a store that's unmounted" with scenarios 
     expect moved.stderr.contains("west: it's away")
 
     mount("west")
-    expect saved_records() == "a = 1 (version 1), b = 1 (version 1), c = 1 (version 1)"
+    expect saved_records() == first_records
     expect run_script("move acme west\nwait acme\nclear acme").exit_code == 0
   })
 }
@@ -580,8 +517,6 @@ fn expect_away(store: Str) {
   expect ended.stdout == "probe: refused, {store} can't be read and may have it\n"
   expect ended.exit_code == 1 and ended.stderr.contains("{store}: it's away")
 }
-
-fn remove_by_hand(path: Path) { main_host().run_function(() => io.remove_tree(path)) }
 
 // Leaves just the copies, as a version that didn't notice missing disks did.
 fn make_old_folder() {
@@ -634,7 +569,7 @@ test "a folder that was never used is a new store" with scenarios {
     clear a
     > a: in west
     """
-  scenarios.run(main, autostart: false, () => {
+  with_empty_folder(() => {
     write_file("data/west/lost+found/note", "a new disk\n")
     expect_transcript("")
     expect_transcript(transcript)
@@ -671,10 +606,6 @@ test "an older folder opens even if its stores can't be noted" with scenarios {
   })
 }
 
-fn has_log(store: Str, name: Str) -> Bool {
-  read_file_bytes("data/{store}/{name}.handover/log.0") is not none
-}
-
 test "whatever fails, no store looks away, and one with a copy is protected" with scenarios {
   set_time_limit(120s)
   (setup, script) = each(
@@ -701,12 +632,6 @@ test "whatever fails, no store looks away, and one with a copy is protected" wit
   })
 }
 
-fn log_in(store: Str) -> List<u8> {
-  read_file_bytes("data/{store}/acme.handover/log.0") else panic("the store has a copy")
-}
-
-const second_commit = "begin t acme\nput t a 2\ncommit t"
-
 fn expect_behind(owner: Str, other: Str) {
   logs = (log_in(owner), log_in(other))
   expect run_script("{each("clear acme", "cancel acme", "begin t acme", "create acme north")}")
@@ -721,7 +646,7 @@ fn expect_behind(owner: Str, other: Str) {
   // This is how README.md says to accept the loss.
   remove_by_hand("data/{other}/acme.handover")
   expect_transcript("status acme\n> acme: in {owner}")
-  expect saved_records() == "a = 1 (version 1), b = 1 (version 1), c = 1 (version 1)"
+  expect saved_records() == first_records
 }
 
 test "a restored source isn't opened while its move's copy is ahead of it" with scenarios {
@@ -756,15 +681,6 @@ test "a copy that's ahead isn't cleared if its store comes back during the run" 
     expect ended.exit_code == 3 and log_in("west") == ahead
     expect ended.stderr.ends_with("is at version 1, but the copy in west is at version 2\n")
   })
-}
-
-fn spoil_copy(store: Str, name: Str) {
-  for file in ["log.0", "log.1"] {
-    write_file(
-      "data/{store}/{name}.handover/{file}",
-      "this is not a log, but it is long enough to be taken for the header of one, and more\n",
-    )
-  }
 }
 
 test "wait and resume are refused while the copy is unusable, and only then" with scenarios {
@@ -823,7 +739,7 @@ test "a create is refused while a store can't be read, and the script goes on" w
 
 test "a tenant's name of more than 246 characters is a mistake" with scenarios {
   longest = "x".repeat(246)
-  scenarios.run(main, autostart: false, () => {
+  with_empty_folder(() => {
     expect run_script("create {longest} east\ncreate {longest}x east\ncreate b east")
       == CommandResult {
         exit_code: 2,
@@ -851,14 +767,6 @@ test "clear and cancel keep the copy, and end the run, if the owner's files are 
       "acme keeps its other copy, since the files of its owner, {owner},"
     )
     expect log_in(other) == kept
-  })
-}
-
-// Creates these tenants in east, with no records.
-fn with_tenants(names: Str, scene: fn()) {
-  scenarios.run(main, autostart: false, () => {
-    expect run_script(names.words().map(name => "create {name} east").join("\n")).exit_code == 0
-    scene()
   })
 }
 
@@ -933,10 +841,6 @@ test "a store that can't be read is refused, and the script goes on" with scenar
 }
 
 const empty_east = "move a west\nwait a\nclear a"
-
-fn expect_closed(store: Str) {
-  expect_transcript("create probe {store}\n> probe: refused, {store} is closed", exit_code: 1)
-}
 
 test "a closed store takes no tenant until it's reopened" with scenarios {
   transcript = """
@@ -1266,7 +1170,6 @@ test "an evacuation ends by showing the unusable copies, which can't be canceled
 
 test "an evacuation shows a copy that's left as it is now, if its tenant was closed"
     with scenarios {
-  others = List.filled_by(40, number => "create tenant{number} north").join("\n")
   (removed, ending, exit_code) = each(
     ("north", "a: {unusable_in_east}\nstore east: closed, 1 tenant", 1),
     ("west", "a: can't be opened\nstore east: closed, 1 tenant", 1),
@@ -1275,7 +1178,7 @@ test "an evacuation shows a copy that's left as it is now, if its tenant was clo
   with_tenants("a", () => {
     expect run_script("move a west").exit_code == 0
     spoil_copy("east", "a")
-    before = "evacuate east west\n{others}"
+    before = "evacuate east west\n{many_others}"
     ended = run_with_meddling(before, () => remove_by_hand("data/{removed}/a.handover"))
     expect ended.exit_code == exit_code
     expect (ended.earlier + ended.stdout).ends_with("tenant39: created in north\n{ending}\n")
@@ -1296,11 +1199,9 @@ test "an evacuation keeps a source whose destination's files are lost" with scen
 }
 
 test "a tenant whose folder vanishes isn't taken as evacuated" with scenarios {
-  others = List.filled_by(40, number => "create tenant{number} north").join("\n")
-  puts = List.filled_by(50, number => "put t key{number} 1").join("\n")
   with_tenants("a b", () => {
     // While a is copied, the others push b out of memory.
-    before = "begin t a\n{puts}\ncommit t\nevacuate east west batch=1\n{others}"
+    before = "begin t a\n{many_puts}\ncommit t\nevacuate east west batch=1\n{many_others}"
     ended = run_with_meddling(before, () => remove_by_hand("data/east/b.handover"))
     expect ended.exit_code == 1
     expect ended.stdout.ends_with("b: can't be opened\nstore east: closed, 1 tenant\n")
@@ -1329,7 +1230,7 @@ test "whatever fails in an evacuation, the store stays closed and no commit is l
 
     records = saved_records()
     expect records == "a = 2 (version 2), b = 1 (version 1), c = 1 (version 1)"
-      or (records == busy_move_records(1) and not printed.contains("committed"))
+      or (records == first_records and not printed.contains("committed"))
   })
 }
 
@@ -1640,7 +1541,7 @@ const unlogged_files: List<(Text, Text)> = [
 ]
 
 test "a folder with no saved log is kept, unless a kill could have left it" with scenarios {
-  scenarios.run(main, autostart: false, () => {
+  with_empty_folder(() => {
     for (name, contents) in unlogged_files { write_file("data/east/{name}", contents) }
     for name in ["log.0", "log.1"] { write_file("data/east/e.handover/{name}", "") }
 
