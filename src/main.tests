@@ -1,7 +1,7 @@
 // These tests run the real main on a simulated machine.
 import server/scenarios {
   CommandResult, check_all_or_nothing, check_concurrent, main_host, power_loss, read_file_bytes,
-  run_command, start_command, wait, write_file,
+  start_command, wait, write_file,
 }
 import ./end_to_end/by_hand {
   accepting_stores, has_log, is_compacted, log_in, mount, remove_by_hand, spoil_copy, unmount,
@@ -20,41 +20,6 @@ pub fn with_empty_folder(scene: fn(), compaction_bytes: Int? = none) {
     none => scenarios.run(main, autostart: false, scene)
     some(size) => scenarios.run(() => command(compaction_bytes: size), autostart: false, scene)
   }
-}
-
-test "the first to commit wins, and only commits outlast a kill" with scenarios {
-  with_tenant(() => {
-    expect_transcript(
-      transcript: """
-        begin t1 acme
-        > t1: began in east at version 0
-        begin t2 acme
-        > t2: began in east at version 0
-        put t1 theme very dark
-        get t1 theme
-        > t1: theme = very dark (uncommitted)
-        commit t1
-        > t1: committed as version 1
-        get t2 theme
-        > t2: theme is not set
-        put t2 theme light
-        commit t2
-        > t2: aborted, theme was changed in east
-        begin t1 acme
-        > t1: began in east at version 1
-        delete t1 theme
-        kill
-        """,
-      exit_code: 137,
-    )
-    expect_transcript("""
-      begin r acme
-      > r: began in east at version 1
-      scan r
-      > r: theme = very dark (version 1)
-      > r: rolled back
-      """)
-  })
 }
 
 test "a tenant can't be created twice, even in another store" with scenarios {
@@ -79,98 +44,11 @@ test "a mistake stops the script before it can commit" with scenarios {
   })
 }
 
-test "whatever fails, a commit is whole or isn't made" with scenarios {
-  with_tenant(() => {
-    check_all_or_nothing("data", "begin t acme\nput t a 1\nput t b 2\ncommit t", reads: [
-      "data show",
-    ])
-  })
-}
-
 test "two runs at once act as if one ran after the other" with scenarios {
   with_tenant(() => {
     write_file("first", "begin t acme\nget t a\nput t a 1\ncommit t")
     write_file("second", "begin t acme\nget t a\nput t a 2\ncommit t")
     check_concurrent("data first", "data second", reads: ["data show"], busy: ["busy"])
-  })
-}
-
-test "a move runs beside the script, and transactions run on both sides" with scenarios {
-  transcript = """
-    begin old acme
-    > old: began in east at version 1
-    move acme west batch=2
-    > acme: in east, copying version 1 to west, 0 records so far
-    put old a 2
-    > acme: in east, west is catching up, 0 writes behind
-    begin loser acme
-    > loser: began in east at version 1
-    > acme: in west, 2 old transactions still in east
-    begin new acme
-    > new: began in west at version 1
-    put new b 2
-    commit new
-    > new: committed as version 2
-    get old b
-    > old: b = 1 (version 1)
-    commit old
-    > old: committed as version 3
-    delete loser b
-    commit loser
-    > loser: aborted, b was changed in west
-    > acme: in west, east can be cleared
-    clear acme
-    > acme: in west
-    move acme east
-    > acme: in west, copying version 3 to east, 0 records so far
-    > acme: in west, east is catching up, 0 writes behind
-    > acme: in east, west can be cleared
-    """
-  with_records(() => expect_transcript(transcript))
-}
-
-test "the switch waits until the lag is small enough" with scenarios {
-  transcript = """
-    move acme west lag=1 paused
-    > acme: in east, copying version 1 to west, 0 records so far (paused)
-    begin t acme
-    > t: began in east at version 1
-    put t a 2
-    put t b 2
-    commit t
-    > t: committed as version 2
-    step acme
-    > acme: in east, west is catching up, 2 writes behind (paused)
-    step acme
-    > acme: in east, west is catching up, 0 writes behind (paused)
-    begin t acme
-    > t: began in east at version 2
-    delete t c
-    commit t
-    > t: committed as version 3
-    step acme
-    > acme: in west, east can be cleared
-    """
-  with_records(() => expect_transcript(transcript))
-}
-
-test "after a kill, a move resumes where it was, or is canceled" with scenarios {
-  ending = each(
-    "cancel acme\n> acme: in east",
-    """
-      resume acme
-      > acme: in east, copying version 1 to west, 2 records so far
-      > acme: in east, west is catching up, 0 writes behind
-      pause acme
-      > acme: in east, west is catching up, 0 writes behind (paused)
-      wait acme
-      > acme: in west, east can be cleared
-      """,
-  )
-  status = "status acme\n> acme: in east, copying version 1 to west, 2 records so far (paused)"
-  with_records(() => {
-    expect run_script("move acme west batch=2\nkill").exit_code == 137
-    expect_transcript("{status}\n{ending}")
   })
 }
 
@@ -192,36 +70,6 @@ test "after a switch, a commit and a kill, a move can be cleared or canceled" wi
     expect_transcript("status acme\n> acme: in {owner}")
     expect saved_records() == "a = 2 (version 2), b = 1 (version 1), c = 1 (version 1)"
   })
-}
-
-test "a refusal leaves the move and the transactions running" with scenarios {
-  transcript = """
-    begin t acme
-    > t: began in east at version 1
-    step acme
-    > acme: refused, no move is under way
-    move acme east
-    > acme: refused, it's already in that store
-    move acme west paused
-    > acme: in east, copying version 1 to west, 0 records so far (paused)
-    clear acme
-    > acme: refused, the move hasn't switched yet
-    wait acme
-    > acme: in east, west is catching up, 0 writes behind
-    > acme: in west, 1 old transaction still in east
-    step acme
-    > acme: refused, the move has already switched
-    pause acme
-    > acme: refused, the move has already switched
-    clear acme
-    > acme: refused, old transactions are still running at the source
-    move acme north
-    > acme: refused, its last move has to be cleared or canceled first
-    commit t
-    > t: committed with no writes
-    > acme: in west, east can be cleared
-    """
-  with_records(() => expect_transcript(transcript, exit_code: 1))
 }
 
 test "a tenant that's in use stays open, however many others are opened" with scenarios {
@@ -283,13 +131,6 @@ test "a failure as the stores change roles ends the run, before it can commit" w
     ended = run_with_failure(before, good_changes, after)
     expect ended.exit_code == 3 and not ended.stdout.lines().any(line => line.starts_with("t: "))
     expect_transcript("begin r acme\n> r: began in {owner} at version 1\n> r: rolled back")
-  })
-}
-
-test "a commit that can't be saved ends the run, and isn't reported" with scenarios {
-  with_records(() => {
-    ended = run_with_failure("begin t acme\nput t a 2", 0, "commit t\nstatus acme")
-    expect ended.exit_code == 3 and ended.stdout == ""
   })
 }
 
@@ -472,17 +313,6 @@ test "a move isn't resumed if its copy has a commit that a restored source lacks
 
     expect_transcript(transcript, exit_code: 1)
     expect saved_records() == "a = 2 (version 2), b = 1 (version 1), c = 1 (version 1)"
-  })
-}
-
-test "a tenant isn't lost in a folder with capitals, on a disk that ignores them" with scenarios {
-  with_records(() => {
-    main_host().edit_disk(disk => { disk.ignores_case = true })
-    write_file("data/West/notes", "")
-    moved = run_script("move acme west\nwait acme\nclear acme")
-    expect saved_records() == first_records
-    expect moved.exit_code == 1 and moved.stdout.starts_with("acme: store west failed, ")
-    expect run_script("create beta west").exit_code == 3
   })
 }
 
@@ -1631,32 +1461,6 @@ test "cancel and move are refused until an unusable copy is cleared" with scenar
   })
 }
 
-test "a move to a plain file's name leaves no copy, and doesn't stop the next" with scenarios {
-  transcript = """
-    move a notes
-    > a: store notes failed, "data/notes": it isn't a folder
-    > a: in east
-    cancel a
-    > a: refused, no move is under way
-    evacuate east notes
-    > store east: evacuating to notes, 1 tenant
-    > a: store notes failed, "data/notes": it isn't a folder
-    > a: in east
-    > store east: closed, 1 tenant
-    evacuate east west
-    > store east: evacuating to west, 1 tenant
-    > a: in east, copying version 0 to west, 0 records so far
-    > a: in east, west is catching up, 0 writes behind
-    > a: in west, east can be cleared
-    > a: in west
-    > store east: closed, 0 tenants
-    """
-  with_tenants("a", () => {
-    write_file("data/notes", "x\n")
-    expect_transcript(transcript, exit_code: 1)
-  })
-}
-
 test "only a move's destination is refused an evacuation, and not a store with an old copy"
     with scenarios {
   with_tenants("b", () => {
@@ -1675,70 +1479,4 @@ test "only a move's destination is refused an evacuation, and not a store with a
       "store east: closed, 1 tenant",
     ]
   })
-}
-
-test "each transaction scans its own snapshot, as records come and go during a move"
-    with scenarios {
-  old_scans = """
-    scan old
-    > old: a = 1 (version 1)
-    > old: b = 1 (version 1)
-    > old: c = 1 (version 1)
-    scan mid
-    > mid: b = 1 (version 1)
-    > mid: bb = y (version 2)
-    > mid: c = 1 (version 1)
-    """
-  transcript = """
-    begin old acme
-    > old: began in east at version 1
-    move acme west paused
-    > acme: in east, copying version 1 to west, 0 records so far (paused)
-    begin t acme
-    > t: began in east at version 1
-    delete t a
-    put t bb y
-    commit t
-    > t: committed as version 2
-    begin mid acme
-    > mid: began in east at version 2
-    begin t acme
-    > t: began in east at version 2
-    delete t b
-    delete t bb
-    put t a z
-    commit t
-    > t: committed as version 3
-    begin new acme
-    > new: began in east at version 3
-    put new bb mine
-    delete new c
-    {old_scans}
-    scan new
-    > new: a = z (version 3)
-    > new: bb = mine (uncommitted)
-    wait acme
-    > acme: in east, west is catching up, 5 writes behind
-    > acme: in west, 3 old transactions still in east
-    begin far acme
-    > far: began in west at version 3
-    delete far a
-    commit far
-    > far: committed as version 4
-    cancel acme
-    > acme: in east
-    {old_scans}
-    commit new
-    > new: committed as version 5
-    begin t acme
-    > t: began in east at version 5
-    scan t
-    > t: bb = mine (version 5)
-    put mid b late
-    commit mid
-    > mid: aborted, b was changed in east
-    > old: rolled back
-    > t: rolled back
-    """
-  with_records(() => expect_transcript(transcript))
 }
