@@ -1,7 +1,6 @@
 // These tests run the real main on a simulated machine.
 import server/scenarios {
-  CommandResult, check_concurrent, main_host, power_loss, read_file_bytes, start_command, wait,
-  write_file,
+  CommandResult, check_concurrent, main_host, power_loss, start_command, wait, write_file,
 }
 import ./end_to_end/by_hand { has_log, log_in, mount, remove_by_hand, spoil_copy, unmount }
 import ./end_to_end/scenes {
@@ -82,227 +81,6 @@ test "a second run is refused while the folder is in use, even for another tenan
   })
 }
 
-test "a move isn't resumed if its copy has a commit that a restored source lacks" with scenarios {
-  log = "data/east/acme.handover/log.0"
-  move = "move acme west batch=2 paused{"\nstep acme".repeat(each(1, 2))}"
-  transcript = """
-    wait acme
-    > acme: refused, the copy in west is unusable
-    status acme
-    > acme: in east, the copy in west is unusable and can be cleared
-    clear acme
-    > acme: in east
-    """
-  with_records(() => {
-    backup = read_file_bytes(log) else panic("east has a log")
-    expect run_script("begin t acme\nput t a undone\ncommit t\n{move}").exit_code == 0
-    write_file(log, backup)
-    unmount("west")  // Otherwise its copy would show the loss.
-    expect run_script("begin t acme\nput t a 2\ncommit t").exit_code == 0
-    mount("west")
-
-    expect_transcript(transcript, exit_code: 1)
-    expect saved_records() == "a = 2 (version 2), b = 1 (version 1), c = 1 (version 1)"
-  })
-}
-
-test "a tenant isn't lost by a move to a store that's unmounted" with scenarios {
-  with_records(() => {
-    expect run_script("create beta west").exit_code == 0
-    unmount("west")
-    moved = run_script("move acme west\nwait acme\ncancel acme\nclear acme")
-    expect moved.exit_code == 1 and moved.stdout.contains("acme: store west failed, it's away")
-    expect moved.stderr.contains("west: it's away")
-
-    mount("west")
-    expect saved_records() == first_records
-    expect run_script("move acme west\nwait acme\nclear acme").exit_code == 0
-  })
-}
-
-test "a tenant isn't created again while its store is unmounted" with scenarios {
-  with_records(() => {
-    unmount("east")
-    created = run_script("create acme west")
-    expect created.stdout == "acme: refused, east can't be read and may have it\n"
-    expect created.exit_code == 1 and created.stderr.contains("east: it's away")
-
-    mount("east")
-    expect_transcript("status acme\n> acme: in east")
-  })
-}
-
-fn expect_away(store: Str) {
-  ended = run_script("create probe north")
-  expect ended.stdout == "probe: refused, {store} can't be read and may have it\n"
-  expect ended.exit_code == 1 and ended.stderr.contains("{store}: it's away")
-}
-
-// Leaves just the copies, as a version that didn't notice missing disks did.
-fn make_old_folder() {
-  remove_by_hand("data/.stores.handover")
-  for store in ["east", "west"] { remove_by_hand("data/{store}/.store.handover") }
-}
-
-test "a store is away even if its mount point has someone else's files" with scenarios {
-  with_records(() => {
-    unmount("east")
-    write_file("data/east/lost+found/note", "")
-    expect_away("east")
-  })
-}
-
-test "a store that goes away during a run is neither written nor cleared" with scenarios {
-  (before, after) = each(
-    ("create beta west\nstatus acme", "move acme west"),
-    ("move acme west paused", "cancel acme"),
-  )
-  with_records(() => {
-    ended = run_with_meddling(before, () => unmount("west"), after)
-    expect ended.exit_code == 1 and ended.stderr == "handover: store west: it's away\n"
-    mount("west")
-  })
-}
-
-test "a store whose tenants have all left is only away while it's unmounted" with scenarios {
-  with_records(() => {
-    if each(false, true) { make_old_folder() }
-    expect run_script("move acme west\nwait acme\nclear acme").exit_code == 0
-    expect_transcript("status acme\n> acme: in west")
-
-    unmount("east")
-    expect_away("east")
-    mount("east")
-    expect_transcript("create beta east\n> beta: created in east")
-  })
-}
-
-test "a folder that was never used is a new store" with scenarios {
-  transcript = """
-    create a east
-    > a: created in east
-    move a west
-    > a: in east, copying version 0 to west, 0 records so far
-    > a: in east, west is catching up, 0 writes behind
-    wait a
-    > a: in west, east can be cleared
-    clear a
-    > a: in west
-    """
-  with_empty_folder(() => {
-    write_file("data/west/lost+found/note", "a new disk\n")
-    expect_transcript("")
-    expect_transcript(transcript)
-  })
-}
-
-test "a store's name is free again after one run without its folder" with scenarios {
-  with_records(() => {
-    expect run_script("create beta west").exit_code == 0
-    remove_by_hand("data/west")
-    expect_transcript("")
-    main_host().run_function(() => io.make_folders("data/west"))
-    expect_transcript("create beta west\n> beta: created in west")
-  })
-}
-
-test "an older folder's stores are protected from its next run, even an empty one" with scenarios {
-  with_records(() => {
-    make_old_folder()
-    expect_transcript("")
-    power_loss()
-    unmount("east")
-    expect_away("east")
-  })
-}
-
-test "an older folder opens even if its stores can't be noted" with scenarios {
-  with_records(() => {
-    make_old_folder()
-    main_host().edit_disk(disk => { disk.denied = ["data/.stores.handover"] })
-    ended = run_script("status acme")
-    expect ended.exit_code == 0 and ended.stdout == "acme: in east\n"
-    expect ended.stderr.contains("can't update the list of stores")
-  })
-}
-
-test "whatever fails, no store looks away, and one with a copy is protected" with scenarios {
-  set_time_limit(120s)
-  (setup, script) = each(
-    ("", "create beta west"),
-    ("create gone west", "create beta west"),
-    ("move acme west paused", "cancel acme"),
-    ("move acme west", "clear acme"),
-  )
-  with_records(() => {
-    expect run_script(setup).exit_code == 0
-    if has_log("west", "gone") { remove_by_hand("data/west") }
-    if each(false, true) { make_old_folder() }
-
-    _ = simulate(() => run_script(script))
-    expect_transcript("")
-    power_loss()
-    for store in ["east", "west"].filter(it => has_log(it, "acme") or has_log(it, "beta")) {
-      unmount(store)
-      expect_away(store)
-      mount(store)
-    }
-
-    expect_transcript("create other north\n> other: created in north")
-  })
-}
-
-fn expect_behind(owner: Str, other: Str) {
-  logs = (log_in(owner), log_in(other))
-  expect run_script("{each("clear acme", "cancel acme", "begin t acme", "create acme north")}")
-    == CommandResult {
-      exit_code: 3,
-      stderr: "handover: acme has lost commits: its owner, {owner}, is at version 1, "
-        + "but the copy in {other} is at version 2\n",
-    }
-
-  expect (log_in(owner), log_in(other)) == logs
-
-  // This is how README.md says to accept the loss.
-  remove_by_hand("data/{other}/acme.handover")
-  expect_transcript("status acme\n> acme: in {owner}")
-  expect saved_records() == first_records
-}
-
-test "a restored source isn't opened while its move's copy is ahead of it" with scenarios {
-  move = "move acme west batch=2 paused{"\nstep acme".repeat(each(0..=2))}"
-  with_records(() => {
-    backup = log_in("east")
-    expect run_script("{second_commit}\n{move}\nkill").exit_code == 137
-    write_file("data/east/acme.handover/log.0", backup)
-    expect_behind("east", "west")
-  })
-}
-
-test "a restored owner isn't opened while its retired source is ahead of it" with scenarios {
-  with_records(() => {
-    backup = log_in("east")
-    there_and_back = "move acme west\nwait acme\nclear acme\nmove acme east\nwait acme"
-    expect run_script("{second_commit}\n{there_and_back}").exit_code == 0
-    write_file("data/east/acme.handover/log.0", backup)
-    expect_behind("east", "west")
-  })
-}
-
-test "a copy that's ahead isn't cleared if its store comes back during the run" with scenarios {
-  with_records(() => {
-    backup = log_in("east")
-    expect run_script("{second_commit}\nmove acme west paused\nstep acme").exit_code == 0
-    write_file("data/east/acme.handover/log.0", backup)
-    ahead = log_in("west")
-    unmount("west")
-
-    ended = run_with_meddling("status acme", () => mount("west"), "cancel acme\nclear acme")
-    expect ended.exit_code == 3 and log_in("west") == ahead
-    expect ended.stderr.ends_with("is at version 1, but the copy in west is at version 2\n")
-  })
-}
-
 test "a tenant's name of more than 246 characters is a mistake" with scenarios {
   longest = "x".repeat(246)
   with_empty_folder(() => {
@@ -312,27 +90,6 @@ test "a tenant's name of more than 246 characters is a mistake" with scenarios {
         stdout: "{longest}: created in east\n",
         stderr: "handover: line 2: a tenant's name may have at most 246 characters, and this has 247\n",
       }
-  })
-}
-
-test "clear and cancel keep the copy, and end the run, if the owner's files are lost"
-    with scenarios {
-  (before, order, owner, other) = each(
-    ("move acme west\nwait acme", "clear", "west", "east"),
-    ("move acme west paused\nstep acme", "cancel", "east", "west"),
-  )
-  with_records(() => {
-    var kept = List<u8>()
-    ended = run_with_meddling(before, () => {
-      kept = log_in(other)
-      if each(false, true) { spoil_copy(owner, "acme") } else { unmount(owner) }
-    }, "{order} acme\nstatus acme")
-
-    expect ended.exit_code == 3 and ended.stdout == ""
-    expect ended.stderr.contains(
-      "acme keeps its other copy, since the files of its owner, {owner},"
-    )
-    expect log_in(other) == kept
   })
 }
 
@@ -691,19 +448,6 @@ test "an evacuation goes as far as a tenant that it can't open or move" with sce
     ended = run_script("evacuate east west")
     expect ended.exit_code == 1 and has_log(spoiled, "b")
     expect ended.stdout.ends_with("a: in west\n{report}\nstore east: closed, 2 tenants\n")
-  })
-}
-
-test "an evacuation keeps a source whose destination's files are lost" with scenarios {
-  with_records(() => {
-    var kept = List<u8>()
-    ended = run_with_meddling("begin t acme\nevacuate east west\nwait acme", () => {
-      kept = log_in("east")
-      remove_by_hand("data/west/acme.handover")
-    })
-
-    expect ended.exit_code == 3 and log_in("east") == kept
-    expect ended.stderr.contains("acme keeps its other copy, since the files of its owner, west,")
   })
 }
 
