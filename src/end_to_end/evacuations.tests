@@ -252,3 +252,34 @@ test "whatever fails in an evacuation, the store stays closed and no commit is l
       or (records == first_records and not printed.contains("committed"))
   })
 }
+
+test "an evacuation stops if its destination is evacuated in turn" with scenarios {
+  transcript = """
+    create c west
+    > c: created in west
+    evacuate east west
+    > store east: evacuating to west, 2 tenants
+    > a: in east, copying version 0 to west, 0 records so far
+    wait a
+    > a: in east, west is catching up, 0 writes behind
+    > a: in west, east can be cleared
+    > a: in west
+    evacuate west north
+    > store west: evacuating to north, 2 tenants
+    > b: refused, west is closed
+    > store east: closed, 1 tenant
+    > a: in west, copying version 0 to north, 0 records so far
+    list east
+    > b: in east
+    > store east: closed, 1 tenant
+    > a: in west, north is catching up, 0 writes behind
+    > a: in north, west can be cleared
+    > a: in north
+    > c: in west, copying version 0 to north, 0 records so far
+    > c: in west, north is catching up, 0 writes behind
+    > c: in north, west can be cleared
+    > c: in north
+    > store west: closed, 0 tenants
+    """
+  with_tenants("a b", () => expect_transcript(transcript, exit_code: 1))
+}

@@ -148,3 +148,107 @@ test "a tenant isn't lost in a folder with capitals, on a disk that ignores them
     expect run_script("create beta west").exit_code == 3
   })
 }
+
+test "after a kill, a move keeps its pace and catches up on whole commits" with scenarios {
+  killed = """
+    begin t a
+    > t: began in east at version 0
+    put t k1 1
+    put t k2 1
+    put t k3 1
+    commit t
+    > t: committed as version 1
+    move a west batch=2 lag=1 paused
+    > a: in east, copying version 1 to west, 0 records so far (paused)
+    step a
+    > a: in east, copying version 1 to west, 2 records so far (paused)
+    begin t a
+    > t: began in east at version 1
+    put t k1 2
+    put t k2 2
+    put t k4 2
+    commit t
+    > t: committed as version 2
+    begin t a
+    > t: began in east at version 2
+    put t k5 3
+    commit t
+    > t: committed as version 3
+    begin t a
+    > t: began in east at version 3
+    delete t k3
+    commit t
+    > t: committed as version 4
+    kill
+    """
+  carried_on = """
+    status a
+    > a: in east, copying version 1 to west, 2 records so far (paused)
+    step a
+    > a: in east, west is catching up, 5 writes behind (paused)
+    step a
+    > a: in east, west is catching up, 2 writes behind (paused)
+    step a
+    > a: in east, west is catching up, 0 writes behind (paused)
+    begin t a
+    > t: began in east at version 4
+    put t k6 5
+    commit t
+    > t: committed as version 5
+    begin old a
+    > old: began in east at version 5
+    step a
+    > a: in west, 1 old transaction still in east
+    scan old
+    > old: k1 = 2 (version 2)
+    > old: k2 = 2 (version 2)
+    > old: k4 = 2 (version 2)
+    > old: k5 = 3 (version 3)
+    > old: k6 = 5 (version 5)
+    > old: rolled back
+    > a: in west, east can be cleared
+    """
+  with_tenants("a", () => {
+    expect_transcript(killed, exit_code: 137)
+    expect_transcript(carried_on)
+  })
+}
+
+test "a refusal lets the script commit, and a mistaken option doesn't" with scenarios {
+  transcript = """
+    clear a
+    > a: refused, no move is under way
+    pause a
+    > a: refused, no move is under way
+    move a east
+    > a: refused, it's already in that store
+    begin t a
+    > t: began in east at version 0
+    move a west paused
+    > a: in east, copying version 0 to west, 0 records so far (paused)
+    move a north
+    > a: refused, its last move has to be cleared or canceled first
+    clear a
+    > a: refused, the move hasn't switched yet
+    wait a
+    > a: in east, west is catching up, 0 writes behind
+    > a: in west, 1 old transaction still in east
+    clear a
+    > a: refused, old transactions are still running at the source
+    move a north
+    > a: refused, its last move has to be cleared or canceled first
+    put t k v
+    commit t
+    > t: committed as version 1
+    > a: in west, east can be cleared
+    clear a
+    > a: in west
+    """
+  with_tenants("a", () => {
+    expect_transcript(transcript, exit_code: 1)
+    mistaken = run_script("begin t a\nput t k lost\nmove a east batch=0\ncommit t")
+    expect mistaken.exit_code == 2 and mistaken.stderr.contains("batch=0")
+    expect mistaken.stdout == "t: began in west at version 1\n"
+    expect run_script("begin t a\nget t k").stdout.contains("t: k = v (version 1)\n")
+  })
+}

@@ -1,6 +1,6 @@
 // Transactions: what they see, which of them commit, and what outlasts a failure.
 import server/scenarios { check_all_or_nothing }
-import ./scenes { with_records, with_tenant }
+import ./scenes { with_records, with_tenant, with_tenants }
 import ./transcripts { expect_transcript, run_with_failure }
 
 test "the first to commit wins, and only commits outlast a kill" with scenarios {
@@ -117,4 +117,49 @@ test "a commit that can't be saved ends the run, and isn't reported" with scenar
     ended = run_with_failure("begin t acme\nput t a 2", 0, "commit t\nstatus acme")
     expect ended.exit_code == 3 and ended.stdout == ""
   })
+}
+
+test "only writes conflict, and deleting a record that isn't set is a write" with scenarios {
+  transcript = """
+    # A comment and a blank line are passed over.
+
+    begin x a
+    > x: began in east at version 0
+    begin y a
+    > y: began in east at version 0
+    begin r a
+    > r: began in east at version 0
+    get x two
+    > x: two is not set
+    get y one
+    > y: one is not set
+    put x one   dark  blue # not a comment{"  "}
+    put y two 2
+    get x one
+    > x: one = dark  blue # not a comment (uncommitted)
+    commit x
+    > x: committed as version 1
+    commit y
+    > y: committed as version 2
+    scan r
+    commit r
+    > r: committed with no writes
+    begin x a
+    > x: began in east at version 2
+    begin y a
+    > y: began in east at version 2
+    delete x ghost
+    put y ghost boo
+    commit x
+    > x: committed as version 3
+    commit y
+    > y: aborted, ghost was changed in east
+    begin r a
+    > r: began in east at version 3
+    scan r
+    > r: one = dark  blue # not a comment (version 1)
+    > r: two = 2 (version 2)
+    > r: rolled back
+    """
+  with_tenants("a", () => expect_transcript(transcript))
 }

@@ -236,3 +236,25 @@ test "only a move's destination is refused an evacuation, and not a store with a
     ]
   })
 }
+
+test "several unusable copies are reported and cleared one at a time" with scenarios {
+  with_empty_folder(() => {
+    expect run_script("create a west\nbegin t a\nput t k v\ncommit t").exit_code == 0
+    for store in ["south", "north"] { spoil_copy(store, "a") }
+    ended =
+      run_script("status a\nclear a\nmove a east\nclear a\nmove a east\nwait a\nbegin t a\nget t k")
+    expect ended.exit_code == 1 and ended.stderr.contains("south")
+    expect ended.stdout.lines() == [
+      "a: in west, the copy in north is unusable and can be cleared",
+      "a: in west, the copy in south is unusable and can be cleared",
+      "a: refused, the copy in south is unusable",
+      "a: in west",
+      "a: in west, copying version 1 to east, 0 records so far",
+      "a: in west, east is catching up, 0 writes behind",
+      "a: in east, west can be cleared",
+      "t: began in east at version 1",
+      "t: k = v (version 1)",
+      "t: rolled back",
+    ]
+  })
+}
