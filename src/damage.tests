@@ -2,10 +2,10 @@
 // copy is kept, or the next run finds every record.
 import io
 import system { FakeDisk }
+import ./fixtures { create_acme, open_acme, save }
 import ./pacing { Pace }
-import ./recovery
-import ./replica { Replica, Unrestorable }
-import ./stores { Name, Place, Root }
+import ./replica { Unrestorable }
+import ./stores { Root }
 import ./tenant { SourceLost, Tenant }
 
 with Fs, Disk, FileInfo, FileControl = FakeDisk.new()
@@ -13,19 +13,9 @@ with Fs, Disk, FileInfo, FileControl = FakeDisk.new()
 // What the copy in east is. The owner is in west.
 type Other = source | destination | unusable
 
-fn create(root: Path, store: Name) -> Tenant {
-  Tenant(Replica.create(Place { root: Root { path: root }, store, tenant: "acme" }, :owner, 0))
-}
-
-fn save(edit acme: Tenant, keys: Str, value: Text) {
-  acme.begin("t")
-  for key in keys.words() { acme.write("t", key, value) }
-  expect acme.commit("t") is :committed(_)
-}
-
 fn with_two_copies(other: Other) -> Tenant {
   (from, to) = if other is :source { ("east", "west") } else { ("west", "east") }
-  var acme = create("data", from)
+  var acme = create_acme(from)
   save(edit acme, "a b", "first")
   acme.start_move(to, Pace {})
   acme.advance_move()
@@ -69,7 +59,7 @@ test "a copy is kept if the owner's log lacks a commit" {
 }
 
 test "a copy is kept if the owner's log has a record too few, too many or changed" {
-  var acme = with_two_copies(each(Other.all)), twin = create("twin", "west")
+  var acme = with_two_copies(each(Other.all)), twin = create_acme("west", Root { path: "twin" })
   (keys, value) = each(("a", "first"), ("a b d", "first"), ("a b", "changed"))
   save(edit twin, keys, value)
   save(edit twin, "c", "second")
@@ -78,7 +68,7 @@ test "a copy is kept if the owner's log has a record too few, too many or change
 }
 
 test "a source is kept if the owner's log is from before the switch" {
-  var acme = create("data", "east")
+  var acme = create_acme("east")
   acme.start_move("west", Pace {})
   acme.advance_move()
   backup = copy Fs.files[owner_log]
@@ -118,7 +108,7 @@ test "no damage to the owner's files lets the only good copy go" (
   }
 
   _ = take acme
-  var reopened = recovery.open_tenant(Root { path: "data" }, "acme") else panic("it was lost")
+  var reopened = open_acme()
   reopened.begin("after")
   expect reopened.scan("after") == records and not Fs.files.has(other_log)
 }
@@ -140,7 +130,7 @@ test "no damage to the source's files lets a cancel lose a record" (
 
   expect acme.scan("before") == records
   _ = take acme
-  var reopened = recovery.open_tenant(Root { path: "data" }, "acme") else panic("it was lost")
+  var reopened = open_acme()
   reopened.begin("after")
   expect reopened.scan("after") == records
 }

@@ -3,56 +3,52 @@
 import file_details
 import io
 import system { FakeDisk }
+import ./fixtures { acme_in, create_acme, find_acme }
 import ./journal
 import ./pacing { Pace }
 import ./recovery { OutOfReach }
 import ./replica { Replica }
 import ./roles { Plan }
-import ./stores { Name, Place, Root }
-import ./tenant { MoveFailed, Tenant }
+import ./tenant { MoveFailed }
 
 with Fs, Disk, FileInfo, FileControl = FakeDisk.new()
 
 const folder: Path = "data/west/acme.handover"
 
-fn place(store: Name) -> Place { Place { root: Root { path: "data" }, store, tenant: "acme" } }
-
-fn open_acme() -> Tenant? { recovery.open_tenant(Root { path: "data" }, "acme") }
-
 // Begins a move's copy in west, with as large a first entry as there can be. It's stopped after
 // this many changes to the disk.
 fn begin_copy(changes: Int) {
-  place("west").create()
+  acme_in("west").create()
   Disk.power_loss_after = changes
   plan = Plan { from: "e".repeat(255), pace: Pace {} }
-  _ = Replica.create(place("west"), :copying(plan), 0) catch _ {}
+  _ = Replica.create(acme_in("west"), :copying(plan), 0) catch _ {}
 }
 
 // A copy's first entry is saved in fewer changes than this.
 const enough_changes = 30
 
 test "whatever a power cut leaves of a new copy is opened or removed, even after another" {
-  _ = Replica.create(place("east"), :owner, 0)
+  _ = create_acme("east")
   Fs.garbles_torn_writes = true
   begin_copy(each(0..enough_changes))
   seed = each(0..4)
   Disk.restart(seed)
 
   Disk.power_loss_after = each(0, 2, 4, 8, 16)
-  _ = open_acme() catch _ {}
+  _ = find_acme() catch _ {}
   Disk.restart(seed + 1)
 
-  _ = open_acme()
-  expect not place("west").exists() or Replica.open(place("west")).role() is :copying(_)
+  _ = find_acme()
+  expect not acme_in("west").exists() or Replica.open(acme_in("west")).role() is :copying(_)
 }
 
 test "a first entry that was cut off is removed, even if opening had set it aside" {
   begin_copy(enough_changes)
   Disk.restart(0)
   Fs.files["data/west/acme.handover/log.0"].truncate(100)
-  _ = Replica.open(place("west"))
+  _ = Replica.open(acme_in("west"))
   expect Fs.files.has("data/west/acme.handover/log.torn")
-  expect open_acme() is none and not place("west").exists()
+  expect find_acme() is none and not acme_in("west").exists()
 }
 
 type LogFile = Int where 0 <= it <= 1
@@ -129,7 +125,7 @@ fn expect_kept(earlier: Map<Text, List<u8>>) {
   now = inventory(folder)
   if now == earlier { return }
 
-  expect journal.peek(place("west"))?.role is some(:copying(_))
+  expect journal.peek(acme_in("west"))?.role is some(:copying(_))
   expect earlier.all((name, contents) => name is "log.0" | "log.1" or now.get(name) == contents)
 }
 
@@ -139,13 +135,13 @@ test "opening a tenant keeps whatever the program didn't write" (
   others: List<Meddling>,
 ) {
   has_owner = each(false, true)
-  if has_owner { _ = Replica.create(place("east"), :owner, 0) }
+  if has_owner { _ = create_acme("east") }
   earlier = meddle_with_copy(changes, [first] + others.first_items(2))
 
   if has_owner {
-    expect open_acme()?.move is some(:stranded(_))
+    expect find_acme()?.move is some(:stranded(_))
   } else {
-    expect open_acme() fails OutOfReach { .. } | recovery.Inconsistent { .. }
+    expect find_acme() fails OutOfReach { .. } | recovery.Inconsistent { .. }
   }
 
   expect_kept(earlier)
@@ -155,7 +151,7 @@ test "a move doesn't take over a folder that was put in its way" (
   changes: Changes,
   meddling: Meddling,
 ) {
-  var acme = Tenant(Replica.create(place("east"), :owner, 0))
+  var acme = create_acme("east")
   earlier = meddle_with_copy(changes, [meddling])
   expect acme.start_move("west", Pace {}) fails MoveFailed { .. }
   expect acme.move is :stranded(_)
@@ -163,7 +159,7 @@ test "a move doesn't take over a folder that was put in its way" (
 }
 
 test "a saved log opens beside other files, and without its spare" {
-  _ = Replica.create(place("west"), :owner, 7)
+  _ = Replica.create(acme_in("west"), :owner, 7)
   meddle(each(Meddling.add_file([1]), :add_folder, :compress(1), :link_folder), 0)
-  expect open_acme()?.owner.latest() == 7
+  expect find_acme()?.owner.latest() == 7
 }

@@ -2,10 +2,9 @@
 // transaction can tell that a move happened.
 import random
 import system { FakeDisk }
+import ./fixtures { create_acme, open_acme }
 import ./pacing { Pace }
-import ./recovery
-import ./replica { Replica, Seen }
-import ./stores { Place, Root }
+import ./replica { Seen }
 import ./tenant { Outcome, Refusal, Tenant }
 
 with Fs, Disk, FileInfo, FileControl = FakeDisk.new()
@@ -95,13 +94,12 @@ fn take_step(edit engine: Tenant, edit model: Model, step: Step) {
 }
 
 fn compare(steps: [Step]) {
-  place = Place { root: Root { path: "data" }, store: "east", tenant: "acme" }
-  var engine = Tenant(Replica.create(place, :owner, 0)), model = Model {}
+  var engine = create_acme("east"), model = Model {}
   for step in steps {
     if step is :power_cut(seed) {
       _ = take engine
       Disk.restart(seed)
-      engine = recovery.open_tenant(Root { path: "data" }, "acme") else panic("the tenant was lost")
+      engine = open_acme()
       model.running.clear()
     }
 

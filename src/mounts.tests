@@ -3,9 +3,9 @@
 import io
 import random
 import system { FakeDisk, FakeStdout, Stdout }
+import ./fixtures { data_folder }
 import ./script { Mistake }
 import ./session { Session }
-import ./stores { Root }
 
 with Fs, Disk, FileInfo, FileControl = FakeDisk.new(), Stdout, Console = FakeStdout.new()
 
@@ -35,7 +35,7 @@ type World {
 // Returns what the script printed. A failure ends the run, and the next script starts another.
 fn World.run(edit self, lines: Str) -> Text {
   Stdout.out = []
-  var running = @session.take() else Session(Root { path: "data" })
+  var running = @session.take() else Session(data_folder())
   for line in lines.lines() {
     running.run(script.parse(line) else panic("the line has a statement")) catch failure {
       expect not @away.is_empty()
@@ -125,7 +125,7 @@ fn World.obey(edit self, customer: Customer, order: Order) {
 // Runs an evacuation to the script's end, and then opens the store for the other steps.
 fn World.evacuate(edit self, store: Store, to: Store) {
   _ = @run("evacuate {store} {to}")
-  var running = @session.take() else Session(Root { path: "data" })
+  var running = @session.take() else Session(data_folder())
   running.finish() catch _ { expect not @away.is_empty() }
   if Stdout.out.contains("closed, 0 tenants") {
     expect not @away.has(store) and not has_copy(store)

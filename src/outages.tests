@@ -3,10 +3,9 @@
 import io
 import random
 import system { FakeDisk }
+import ./fixtures { create_acme, data_folder, open_acme, save }
 import ./pacing { Pace }
-import ./recovery
-import ./replica { Replica }
-import ./stores { Name, Place, Root }
+import ./stores { Name }
 import ./tenant { MoveFailed, Refusal, Tenant, UnusableCopy }
 
 with Fs, Disk, FileInfo, FileControl = FakeDisk.new()
@@ -28,22 +27,14 @@ type Step =
   | cancel
   | clear
 
-fn root() -> Root { Root { path: "data" } }
-
-fn open_acme() -> Tenant {
-  recovery.open_tenant(root(), "acme") else panic("the tenant was lost")
-}
-
-fn create_acme() -> Tenant {
+fn set_up() -> Tenant {
   for store in Store.all { io.make_folders("data/{store}") }
   Fs.files["data/notes"] = []
   Fs.ignores_case = true
   io.make_folders("data/Vault")
-  var acme =
-    Tenant(Replica.create(Place { root: root(), store: "east", tenant: "acme" }, :owner, 0))
-  acme.begin("t")
-  acme.write("t", "a", "kept")
-  expect acme.commit("t") == :committed(1)
+  var acme = create_acme("east")
+  save(edit acme, "a", "kept")
+  expect acme.owner.latest() == 1
   acme
 }
 
@@ -80,7 +71,7 @@ fn expect_movable(edit acme: Tenant) {
 }
 
 fn check(steps: [Step]) {
-  var acme = create_acme()
+  var acme = set_up()
   for step in steps {
     if step is :restart(unreadable) {
       away = unreadable.filter(store => store.name != acme.owner.store())
@@ -96,7 +87,7 @@ fn check(steps: [Step]) {
       }
     }
 
-    expect stores.places(root(), "acme").any(place => place.store == acme.owner.store())
+    expect stores.places(data_folder(), "acme").any(place => place.store == acme.owner.store())
     expect count_copies() <= if acme.move is :idle { 1 } else { 2 }
   }
 
@@ -112,7 +103,7 @@ fn check(steps: [Step]) {
 test "no outage leaves a copy that's forgotten" (steps: List<Step>) { check(steps) }
 
 test "a move that fails to start reports a copy exactly when it left one" {
-  var acme = create_acme()
+  var acme = set_up()
   store: Name = if each(true, false) { each("west", "new") } else { each(BadStore.all).store }
   Fs.failing_changes = [each(0..25)]
   acme.start_move(store, Pace {}) catch MoveFailed(_) {}

@@ -1,6 +1,7 @@
 import file_details
 import io
 import system { FakeDisk }
+import ./fixtures { acme_in, data_folder, find_acme, open_acme }
 import ./pacing { Pace }
 import ./roles { LostCommits, Plan, Role }
 import ./stores { StoreError }
@@ -9,21 +10,15 @@ with Fs, Disk, FileInfo, FileControl = FakeDisk.new()
 
 const from_east = Plan { from: "east", pace: Pace {} }
 
-fn place(store: Name) -> Place { Place { root: Root { path: "data" }, store, tenant: "acme" } }
-
 fn leave_copy(store: Name, role: Role, latest: Size = 5) {
-  _ = Replica.create(place(store), role, latest)
-}
-
-fn open_acme() -> Tenant {
-  open_tenant(Root { path: "data" }, "acme") else panic("acme exists")
+  _ = Replica.create(acme_in(store), role, latest)
 }
 
 test "a switch that was half made is completed" {
   leave_copy("east", :retired("west"))
   leave_copy("west", :catching_up(from_east))
   expect open_acme().move is :draining(source) and source.store() == "east"
-  expect Replica.open(place("west")).role() == :owner
+  expect Replica.open(acme_in("west")).role() == :owner
 }
 
 test "a copy that's incomplete, or wasn't chosen, is never made the owner" {
@@ -42,8 +37,8 @@ test "a copy that's incomplete, or wasn't chosen, is never made the owner" {
 test "a cancel that was half made is completed" {
   leave_copy("east", each(Role.retired("west"), :owner))
   leave_copy("west", :canceled("east"))
-  expect open_acme().move is :idle and not place("west").exists()
-  expect Replica.open(place("east")).role() == :owner
+  expect open_acme().move is :idle and not acme_in("west").exists()
+  expect Replica.open(acme_in("east")).role() == :owner
 }
 
 test "a canceled copy is kept unless its source is there, with every commit" {
@@ -61,7 +56,7 @@ test "a canceled copy is kept unless its source is there, with every commit" {
   }
 
   expect open_acme() fails Inconsistent { .. }
-  expect place("west").exists()
+  expect acme_in("west").exists()
 }
 
 test "a canceled copy that can't be removed doesn't stop the owner" {
@@ -82,7 +77,7 @@ test "three copies are refused, and none is removed" {
   leave_copy("west", :catching_up(from_east))
   leave_copy("north", each(Role.retired("east"), :copying(from_east)))
   expect open_acme() fails Inconsistent { reason: "more than two stores have it", .. }
-  expect stores.places(Root { path: "data" }, "acme").count(found => found.exists()) == 3
+  expect stores.places(data_folder(), "acme").count(found => found.exists()) == 3
 }
 
 test "a retired copy is still the move's source, unless it's ahead of the owner" {
@@ -120,7 +115,7 @@ test "a later copy that can be read is noticed, even if it can't be opened" {
   leave_copy("east", :owner)
   leave_copy("west", :catching_up(from_east), latest: 6)
   for file in ["log.0", "log.1"] { file_details.chmod("data/west/acme.handover/{file}", 0o400) }
-  expect Replica.open(place("west")) fails StoreError { .. }
+  expect Replica.open(acme_in("west")) fails StoreError { .. }
   expect open_acme() fails LostCommits { .. }
 }
 
@@ -139,8 +134,8 @@ test "one failed read doesn't hide a later copy" {
 
 test "a move that had saved nothing is canceled" {
   leave_copy("east", :owner)
-  place("west").create()
-  expect open_acme().move is :idle and not place("west").exists()
+  acme_in("west").create()
+  expect open_acme().move is :idle and not acme_in("west").exists()
 }
 
 test "a destination that can't be read doesn't stop the owner" {
@@ -161,7 +156,7 @@ test "clearing one store that couldn't be read doesn't forget the copy in anothe
   acme.clear()
   expect acme.start_move("south", Pace {}) fails tenant.UnusableCopy { store: "west" }
   acme.clear()
-  expect acme.move is :idle and not place("west").exists()
+  expect acme.move is :idle and not acme_in("west").exists()
 }
 
 test "an owner that can't be read isn't replaced, or taken for missing" {
@@ -182,7 +177,7 @@ test "a removal that was interrupted is finished" {
 
 test "a folder that only shares the tenant's name is left alone" {
   Fs.files["data/clients/acme/contract.txt"] = []
-  expect open_tenant(Root { path: "data" }, "acme") is none
+  expect find_acme() is none
   expect Fs.files.keys() == ["data/clients/acme/contract.txt"]
 }
 
@@ -191,7 +186,7 @@ test "the owner's copy isn't cleared through a link to its store" {
   file_details.make_symlink("east", "data/{each("alias", "west")}")
   var acme = open_acme()
   expect acme.clear() fails tenant.MoveFailed { .. }
-  expect place("east").exists()
+  expect acme_in("east").exists()
 }
 
 // The fake disk can't mount a store twice, so a link stands in for that.

@@ -1,24 +1,21 @@
 import system { FakeDisk }
-import ./stores { Root }
+import ./fixtures { acme_in, writes_of }
 
 with Fs, Disk, FileInfo, FileControl = FakeDisk.new()
 
-fn Replica.save(edit self, key: Text, value: Text?) { @commit(Map.of_pairs([(key, value)])) }
-
 // Transaction t has just begun, and sees a and b.
 fn replica_with_transaction() -> Replica {
-  var replica =
-    Replica.create(Place { root: Root { path: "data" }, store: "east", tenant: "acme" }, :owner, 0)
-  replica.save("b", "1")
-  replica.save("a", "2")
+  var replica = Replica.create(acme_in("east"), :owner, 0)
+  replica.commit(writes_of("b", "1"))
+  replica.commit(writes_of("a", "2"))
   replica.begin("t")
   replica
 }
 
 test "a transaction sees its snapshot and its own writes" {
   var replica = replica_with_transaction()
-  replica.save("b", none)
-  replica.save("d", "later")
+  replica.commit(writes_of("b", none))
+  replica.commit(writes_of("d", "later"))
   replica.forget_before(replica.latest())
   replica.write("t", "a", none)
   replica.write("t", "aa", "mine")
@@ -29,7 +26,7 @@ test "a transaction sees its snapshot and its own writes" {
 
 test "only a later change to the same record is a conflict" {
   var replica = replica_with_transaction()
-  replica.save("b", each(some("changed"), none))
+  replica.commit(writes_of("b", each(some("changed"), none)))
   replica.write("t", "a", "mine")
   expect replica.find_conflict(replica.running["t"].writes, since: 2) is none
 

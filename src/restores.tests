@@ -3,8 +3,8 @@
 import io
 import random
 import system { FakeDisk }
+import ./fixtures { acme_in, create_acme, find_acme, open_acme, save }
 import ./pacing { Pace }
-import ./recovery
 import ./replica { Replica }
 import ./roles { Standing }
 import ./stores { Place, Root }
@@ -26,10 +26,6 @@ type Step =
 
 type Files = Map<Text, List<u8>>
 
-fn place(root: Path, store: Str) -> Place {
-  Place { root: Root { path: root }, store, tenant: "acme" }
-}
-
 fn files_in(store: Str) -> Files {
   prefix = "data/{store}/acme.handover/"
   Map.of_pairs(Fs.files.filter_map((path, bytes) => (Text(try path.strip_prefix(prefix)), bytes)))
@@ -46,8 +42,9 @@ fn readable_copies() -> List<Standing> {
   var found = List<Standing>()
   for store in Store.all {
     if Fs.denied.has("data/{store}") or files_in(store.name).is_empty() { continue }
-    put_files(place("scratch", store.name), files_in(store.name))
-    found.push(Replica.open(place("scratch", store.name)).standing())
+    duplicate = acme_in(store.name, Root { path: "scratch" })
+    put_files(duplicate, files_in(store.name))
+    found.push(Replica.open(duplicate).standing())
   }
 
   found
@@ -64,22 +61,18 @@ fn reopen(owner: Str) -> Tenant {
   ahead = copies_after(restored.latest)
   if not ahead.is_empty() {
     owner_files = files_in(owner)
-    expect recovery.open_tenant(Root { path: "data" }, "acme") fails _
+    expect find_acme() fails _
     expect copies_after(restored.latest) == ahead and files_in(owner) == owner_files
-    for (store, _) in ahead { io.remove_tree(place("data", store).folder()) }
+    for (store, _) in ahead { io.remove_tree(acme_in(store).folder()) }
   }
 
-  recovery.open_tenant(Root { path: "data" }, "acme") else panic("the tenant was lost")
+  open_acme()
 }
 
 fn take_step(edit acme: Tenant, step: Step) {
   match step {
     :repair => Fs.denied = []
-    :commit => {
-      acme.begin("t")
-      acme.write("t", "a", "{acme.owner.latest()}")
-      _ = acme.commit("t")
-    }
+    :commit => save(edit acme, "a", "{acme.owner.latest()}")
     :move(store) => acme.start_move(store.name, Pace {})
     :advance => if acme.move is :sending(_) { acme.advance_move() }
     :cancel => acme.cancel_move()
@@ -89,7 +82,7 @@ fn take_step(edit acme: Tenant, step: Step) {
 }
 
 fn check(steps: [Step]) {
-  var acme = Tenant(Replica.create(place("data", "east"), :owner, 0))
+  var acme = create_acme("east")
   var backups = Map.of_pairs([(Text("east"), files_in("east"))])
   for step in steps {
     owner = copy acme.owner.store()
@@ -97,7 +90,7 @@ fn check(steps: [Step]) {
     if step is :restore_owner(unreadable) and backups.get(owner) is some(backup) {
       _ = take acme
       Fs.denied = unreadable.filter(store => store.name != owner).map(store => "data/{store}")
-      put_files(place("data", owner), backup)
+      put_files(acme_in(owner), backup)
       acme = reopen(owner)
     }
 

@@ -3,7 +3,8 @@
 import io
 import random
 import system { FakeDisk, FakeStdout, Stdout }
-import ./script_model { Action, Client, Customer, Line, Model, Order, Plan, Setting, Store }
+import ./fixtures { data_folder }
+import ./script_model { Client, Customer, Line, Model, Order, Plan, Setting, Store }
 
 with Fs, Disk, FileInfo, FileControl = FakeDisk.new(), Stdout, Console = FakeStdout.new()
 
@@ -15,7 +16,7 @@ table Limits | kept_open: Int    | compaction_bytes: Int {
 }
 
 fn start(limits: Limits) -> Session {
-  root = Root { path: "data", compaction_bytes: limits.compaction_bytes }
+  root = Root { ..data_folder(), compaction_bytes: limits.compaction_bytes }
   Session { root, kept_open: limits.kept_open }
 }
 
@@ -144,7 +145,7 @@ test "a session matches the model through many cancels" {
 
 test "idle tenants are closed, so that their files can't run out" {
   io.make_folders("data")
-  var session = Session(Root { path: "data" })
+  var session = Session(data_folder())
   for number in 0..2 * tenants_kept_open {
     _ = session.run_line("create tenant{number} east")
     expect session.tenants.size <= tenants_kept_open

@@ -1,10 +1,9 @@
 import system { FakeDisk }
+import ./fixtures { acme_in, data_folder }
 
 with Fs, Disk, FileInfo, FileControl = FakeDisk.new()
 
-fn west() -> Place {
-  Place { root: Root { path: "data" }, store: "west", tenant: "acme" }
-}
+fn west() -> Place { acme_in("west") }
 
 test "a copy outlasts a power cut, in a store that a killed run had only just made" {
   io.make_folders("data")
@@ -41,14 +40,14 @@ test "a power cut doesn't make a store look away, as it's made again or loses it
 test "a store that can't be marked is still protected" {
   Fs.files["data/west/acme.handover/log.0"] = []
   io.make_folders("data/west/.store.handover")  // It can't be opened as a file.
-  take_stock(west().root)
+  take_stock(data_folder())
   io.remove_tree("data/west")
   io.make_folders("data/west")
   expect west().exists() fails StoreError { reason: away_reason, .. }
 }
 
 test "a store can have the longest name that the disk allows" {
-  place = Place { ..west(), store: "w".repeat(255) }
+  place = acme_in("w".repeat(255))
   place.create()
   expect place.exists()
 }

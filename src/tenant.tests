@@ -1,14 +1,8 @@
 import io
 import system { FakeDisk }
-import ./stores { Root }
+import ./fixtures { create_acme, save }
 
 with Fs, Disk, FileInfo, FileControl = FakeDisk.new()
-
-fn Tenant.save(edit self, key: Text, value: Text?) {
-  @begin("save")
-  @write("save", key, value)
-  expect @commit("save") is :committed(_)
-}
 
 fn Tenant.move_to(edit self, store: Name) {
   @start_move(store, Pace {})
@@ -17,19 +11,17 @@ fn Tenant.move_to(edit self, store: Name) {
 
 // The transaction "old" has begun in east, where it sees a.
 fn busy_tenant() -> Tenant {
-  var tenant = Tenant(
-    Replica.create(Place { root: Root { path: "data" }, store: "east", tenant: "acme" }, :owner, 0)
-  )
-  tenant.save("a", "first")
+  var tenant = create_acme("east")
+  save(edit tenant, "a", "first")
   tenant.begin("old")
   tenant
 }
 
 test "an old transaction keeps its snapshot, and commits after the switch" {
   var tenant = busy_tenant()
-  tenant.save("a", "second")
+  save(edit tenant, "a", "second")
   tenant.move_to("west")
-  tenant.save("a", "third")
+  save(edit tenant, "a", "third")
 
   expect tenant.get("old", "a") == Seen { value: "first", version: 1 }
   expect tenant.clear() fails :source_in_use
@@ -52,7 +44,7 @@ test "whichever side commits first wins" {
 
 test "a deletion before the move's snapshot is a conflict that only the source knows" {
   var tenant = busy_tenant()
-  tenant.save("a", none)
+  save(edit tenant, "a", none)
   tenant.move_to("west")
   tenant.write("old", "a", "mine")
   expect tenant.commit("old") == :conflict("a", "east")
@@ -61,8 +53,8 @@ test "a deletion before the move's snapshot is a conflict that only the source k
 test "the destination remembers a deletion for as long as an old transaction runs" {
   var tenant = busy_tenant()
   tenant.move_to("west")
-  tenant.save("a", none)
-  tenant.save("b", "a later commit, which sweeps")
+  save(edit tenant, "a", none)
+  save(edit tenant, "b", "a later commit, which sweeps")
   tenant.write("old", "a", "mine")
   expect tenant.commit("old") == :conflict("a", "west")
 }
@@ -101,7 +93,7 @@ test "a cancel that failed can be repeated, and disturbs no transaction" {
   var tenant = busy_tenant()
   tenant.move_to("west")
   tenant.begin("new")
-  tenant.save("a", "second")
+  save(edit tenant, "a", "second")
 
   Fs.failing_calls = [each(0..80)]
   tenant.cancel_move() catch failure {

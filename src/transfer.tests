@@ -1,23 +1,20 @@
 import system { FakeDisk }
+import ./fixtures { acme_in, writes_of }
 import ./pacing { Pace }
 import ./roles { Plan }
-import ./stores { Place, Root }
 
 with Fs, Disk, FileInfo, FileControl = FakeDisk.new()
 
-fn Records.save(edit self, key: Text, value: Text?) { @commit(Map.of_pairs([(key, value)])) }
-
 test "changes on both sides of the copy's position reach the destination" {
   var source = Records(0)
-  for key in ["b", "d", "f"] { source.save(key, "old") }
-  place = Place { root: Root { path: "data" }, store: "west", tenant: "acme" }
+  for key in ["b", "d", "f"] { source.commit(writes_of(key, "old")) }
   plan = Plan { from: "east", pace: Pace { batch: 2, max_lag: 1 } }
-  var destination = Replica.create(place, :copying(plan), source.latest())
+  var destination = Replica.create(acme_in("west"), :copying(plan), source.latest())
 
   expect not advance(source, edit destination)
-  for key in ["a", "e"] { source.save(key, "new") }
-  for key in ["b", "f"] { source.save(key, none) }
-  source.save("d", "new")
+  for key in ["a", "e"] { source.commit(writes_of(key, "new")) }
+  for key in ["b", "f"] { source.commit(writes_of(key, none)) }
+  source.commit(writes_of("d", "new"))
 
   expect not advance(source, edit destination)
   expect destination.records.keys_at(destination.latest()) == ["b", "d", "f"]
