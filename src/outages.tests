@@ -55,12 +55,11 @@ fn take_step(edit acme: Tenant, step: Step) {
 }
 
 fn expect_movable(edit acme: Tenant) {
-  for _ in Store.all {
-    if acme.move is not :stranded(_) {
-      acme.cancel_move() catch Refusal(_) {}
-    }
+  if acme.move is :sending(_) | :draining(_) {
+    acme.cancel_move() catch Refusal(_) {}
   }
 
+  // Each store may have an unusable copy.
   for _ in Store.all {
     acme.clear() catch Refusal(_) {}
   }
