@@ -1,4 +1,4 @@
-// Compares the engine with a model that has one store and no moves. If they always agree, no
+// Compares a Tenant with a model that has one store and no moves. If they always agree, no
 // transaction can tell that a move happened.
 import random
 import system { FakeDisk }

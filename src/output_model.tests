@@ -1,5 +1,6 @@
 // Says what each statement of a script should print. It has no files, keeps no old versions and
-// copies no records, and it shares no code with the engine.
+// copies no records, and it shares no code with the engine. session_vs_output_model.tests compares
+// a Session with it.
 
 pub type Customer = acme | beta | core
 pub type Client = t1 | t2 | t3 | t4
