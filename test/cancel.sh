@@ -2,18 +2,10 @@
 # Cancels a large tenant's move with the built program, $PROGRAM, after the destination has made and
 # forgotten many commits, and while many transactions are open there.
 set -eu
+. "$(dirname "$0")/helpers.sh"
 records=${RECORDS:-200000}
 readers=$((records / 10))
-
-awk -v records="$records" 'BEGIN {
-  print "create acme east\nbegin t acme"
-  for (n = 1; n <= records; n++) {
-    print "put t setting/" n " the value of setting number " n
-    if (n % 10000 == 0) print "commit t\nbegin t acme"
-  }
-  print "commit t"
-}' | "$PROGRAM" moved > out
-cp -R moved unmoved
+load_large_tenant "$records"
 
 workload() {
   awk -v readers="$readers" -v cancel="$1" 'BEGIN {
@@ -27,17 +19,10 @@ workload() {
   }'
 }
 
-# Leaves out the move's own reports, and the names of the stores.
-as_the_customer_sees_it() { sed '/^acme:/d; s/ in east//; s/ in west//' "$1"; }
-
 echo 'move acme west' | "$PROGRAM" moved > out
-workload 'cancel acme' | "$PROGRAM" moved > with-move
-grep -qxF "acme: in east" with-move
+workload 'cancel acme' | "$PROGRAM" moved > moved.out
+grep -qxF "acme: in east" moved.out
 [ "$(ls -A moved/west)" = .store.handover ]
-printf 'begin t acme\nscan t\n' | "$PROGRAM" moved >> with-move
 
-workload '' | "$PROGRAM" unmoved > without-move
-printf 'begin t acme\nscan t\n' | "$PROGRAM" unmoved >> without-move
-
-as_the_customer_sees_it without-move > expected
-as_the_customer_sees_it with-move | cmp - expected
+workload '' | "$PROGRAM" unmoved > unmoved.out
+expect_move_unseen

@@ -1,18 +1,10 @@
 #!/bin/sh
 # Moves a large tenant with the built program, $PROGRAM, while many transactions are open.
 set -eu
+. "$(dirname "$0")/helpers.sh"
 records=${RECORDS:-200000}
 readers=$((records / 10))
-
-awk -v records="$records" 'BEGIN {
-  print "create acme east\nbegin t acme"
-  for (n = 1; n <= records; n++) {
-    print "put t setting/" n " the value of setting number " n
-    if (n % 10000 == 0) print "commit t\nbegin t acme"
-  }
-  print "commit t"
-}' | "$PROGRAM" moved > out
-cp -R moved unmoved
+load_large_tenant "$records"
 
 workload() {
   awk -v readers="$readers" -v move="$1" 'BEGIN {
@@ -26,16 +18,10 @@ workload() {
   }'
 }
 
-# Leaves out the move's own reports, and the names of the stores.
-as_the_customer_sees_it() { sed '/^acme:/d; s/ in east//; s/ in west//' "$1"; }
-
-workload 'move acme west' | "$PROGRAM" moved > with-move
-grep -qxF "acme: in west, east can be cleared" with-move
-printf 'clear acme\nbegin t acme\nscan t\n' | "$PROGRAM" moved >> with-move
+workload 'move acme west' | "$PROGRAM" moved > moved.out
+grep -qxF "acme: in west, east can be cleared" moved.out
+echo 'clear acme' | "$PROGRAM" moved >> moved.out
 [ "$(ls -A moved/east)" = .store.handover ]
 
-workload '' | "$PROGRAM" unmoved > without-move
-printf 'begin t acme\nscan t\n' | "$PROGRAM" unmoved >> without-move
-
-as_the_customer_sees_it without-move > expected
-as_the_customer_sees_it with-move | cmp - expected
+workload '' | "$PROGRAM" unmoved > unmoved.out
+expect_move_unseen

@@ -2,10 +2,10 @@
 # Checks that the built program, $PROGRAM, scans about as fast while deleted records are kept for a
 # move or a transaction as it does otherwise, and prints the same.
 set -eu
+. "$(dirname "$0")/helpers.sh"
 rounds=20000
 
-# Runs these statements, and then the rounds. Prints the milliseconds for which that computed, which
-# leaves out the disk, and whatever else the machine is doing.
+# Runs these statements, and then the rounds. Prints the milliseconds that they took.
 time_rounds() {
   rm -rf data
   awk -v rounds="$rounds" -v first="$1" 'BEGIN {
@@ -13,8 +13,7 @@ time_rounds() {
     for (n = 1; n <= rounds; n++) {
       print "begin t a\nput t session/" n " x\ndelete t session/" n - 1 "\nscan t\ncommit t"
     }
-  }' | ("$PROGRAM" data > out && times) |
-    awk -F '[ms]' 'NR == 2 { print int(($1 * 60 + $2) * 1000) }'
+  }' | time_script data out
 }
 
 usual=$(time_rounds '')

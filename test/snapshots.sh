@@ -2,6 +2,7 @@
 # Checks that the built program, $PROGRAM, scans a snapshot of one record for about as much work as
 # it takes to get that record, whichever snapshot it is and whatever is kept for others.
 set -eu
+. "$(dirname "$0")/helpers.sh"
 rounds=10000
 
 # Prints a script in which the snapshot at version n has just session/n. The transaction "old" is at
@@ -25,17 +26,15 @@ script() {
     }'
 }
 
-# Prints the milliseconds for which the script computed. That leaves out the disk, and whatever else
-# the machine is doing.
-time_script() {
+# Prints the milliseconds that the script took, in a new data folder.
+time_looks() {
   rm -rf data
-  script "$@" | ("$PROGRAM" data > "$1.out" && times) |
-    awk -F '[ms]' 'NR == 2 { print int(($1 * 60 + $2) * 1000) }'
+  script "$@" | time_script data "$1.out"
 }
 
 check() {
-  getting=$(time_script get "$2" "$3")
-  scanning=$(time_script scan "$2" "$3")
+  getting=$(time_looks get "$2" "$3")
+  scanning=$(time_looks scan "$2" "$3")
   echo "$1: getting took $getting ms, and scanning took $scanning ms"
   cmp get.out scan.out
   [ "$scanning" -le $((4 * getting)) ]
