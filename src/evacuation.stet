@@ -8,7 +8,7 @@ fn Evacuation.order_for(self, customer: Tenant) -> Control {
   match customer.move {
     :draining(_) => :clear
     :sending(_) => :resume
-    :idle | :stranded(_) => :move(MoveRequest { to: @to, pace: @pace })
+    :idle | :unusable(_) => :move(MoveRequest { to: @to, pace: @pace })
   }
 }
 

@@ -139,7 +139,7 @@ test "opening a tenant keeps whatever the program didn't write" (
   earlier = meddle_with_copy(changes, [first] + others.first_items(2))
 
   if has_owner {
-    expect find_acme()?.move is some(:stranded(_))
+    expect find_acme()?.move is some(:unusable(_))
   } else {
     expect find_acme() fails OutOfReach { .. } | recovery.Inconsistent { .. }
   }
@@ -154,7 +154,7 @@ test "a move doesn't take over a folder that was put in its way" (
   var acme = create_acme("east")
   earlier = meddle_with_copy(changes, [meddling])
   expect acme.start_move("west", Pace {}) fails MoveFailed { .. }
-  expect acme.move is :stranded(_)
+  expect acme.move is :unusable(_)
   expect_kept(earlier)
 }
 

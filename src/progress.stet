@@ -2,14 +2,14 @@
 import ./pacing
 import ./tenant { Tenant }
 
-pub type Phase = settled | copying | catching_up | on_both_sides | clearable | stranded
+pub type Phase = settled | copying | catching_up | on_both_sides | clearable | unusable
 
 pub fn phase(customer: Tenant) -> Phase {
   match customer.move {
     :idle => :settled
     :sending(destination) => if destination.role() is :copying(_) { :copying } else { :catching_up }
     :draining(_) => if customer.can_clear_source() { :clearable } else { :on_both_sides }
-    :stranded(_) => :stranded
+    :unusable(_) => :unusable
   }
 }
 
@@ -30,6 +30,6 @@ pub fn describe(customer: Tenant) -> Text {
       running = source.running.size.with_noun("old transaction", "old transactions")
       "{home}, {running} still in {source.store()}"
     }
-    :stranded(place) => "{home}, the copy in {place.store} is unusable and can be cleared"
+    :unusable(place) => "{home}, the copy in {place.store} is unusable and can be cleared"
   }
 }

@@ -30,13 +30,13 @@ pub fn open_tenant(root: Root, name: Name) -> Tenant? {
   places = stores.places(root, name)
   check_before_opening(name, places)
 
-  var copies = List<Replica>(), unreadable = List<Place>()
+  var copies = List<Replica>(), unusable = List<Place>()
   for place in places {
     invariant every opened in copies { is_fresh(opened) }
 
     found = open_copy(place) catch e {
       Log.line("handover: can't read {name} in {e.store}: {system.unquoted_line(e.reason)}")
-      unreadable.push(place)
+      unusable.push(place)
       continue
     }
 
@@ -44,11 +44,11 @@ pub fn open_tenant(root: Root, name: Name) -> Tenant? {
   }
 
   if copies.is_empty() {
-    first = unreadable.first() else return none
+    first = unusable.first() else return none
     fail OutOfReach { tenant: name, store: first.store }
   }
 
-  var recovered = recover(name, copies, unreadable)
+  var recovered = recover(name, copies, unusable)
   finish_cancel(name, edit recovered)
   recovered
 }
@@ -76,7 +76,7 @@ fn check_before_opening(name: Name, places: [Place]) {
   }
 }
 
-fn recover(name: Name, take copies: List<Replica>, unreadable: [Place]) -> Tenant {
+fn recover(name: Name, take copies: List<Replica>, unusable: [Place]) -> Tenant {
   proved require every opened in copies { is_fresh(opened) }
   claim if succeeds { result.is_accepting() and result.has_one_owner() }
   claim if (old copies).size >= 3 { fails Inconsistent }
@@ -121,7 +121,7 @@ fn recover(name: Name, take copies: List<Replica>, unreadable: [Place]) -> Tenan
     none => :idle
   }
 
-  Tenant(owner, move, unreadable)
+  Tenant(owner, move, unusable)
 }
 
 fn open_copy(place: Place) -> Replica? {
@@ -150,5 +150,5 @@ fn interrupted_move(owner: Replica, take other: Replica) -> Move {
   can_resume = other.role().source() == owner.store()
     and owner.records.horizon <= other.latest()
     and transfer.can_continue(owner.records, other)
-  if can_resume { :sending(other) } else { :stranded(other.place()) }
+  if can_resume { :sending(other) } else { :unusable(other.place()) }
 }

@@ -63,7 +63,7 @@ test "a canceled copy that can't be removed doesn't stop the owner" {
   leave_copy("east", :owner)
   leave_copy("west", :canceled("east"))
   Fs.denied = ["data/west/.trash.handover"]
-  expect open_acme().move is :stranded(stranded) and stranded.store == "west"
+  expect open_acme().move is :unusable(place) and place.store == "west"
 }
 
 test "two owners are refused" {
@@ -94,7 +94,7 @@ test "a retired copy is still the move's source, unless it's ahead of the owner"
 test "a copy that was being filled from another store isn't resumed" {
   leave_copy("north", :owner)
   leave_copy("west", each(Role.copying(from_east), :catching_up(from_east)))
-  expect open_acme().move is :stranded(stranded) and stranded.store == "west"
+  expect open_acme().move is :unusable(place) and place.store == "west"
 }
 
 test "a move resumes only if the source has every commit that the destination lacks" {
@@ -108,7 +108,7 @@ test "a move resumes only if the source has every commit that the destination la
 
   acme = open_acme()
   move = acme.move
-  expect if latest == 5 { move is :sending(_) } else { move is :stranded(_) }
+  expect if latest == 5 { move is :sending(_) } else { move is :unusable(_) }
 }
 
 test "a later copy that can be read is noticed, even if it can't be opened" {
@@ -142,7 +142,7 @@ test "a destination that can't be read doesn't stop the owner" {
   leave_copy("east", :owner)
   leave_copy("west", :copying(from_east))
   Fs.denied = ["data/west/acme.handover/log.0"]
-  expect open_acme().move is :stranded(stranded) and stranded.store == "west"
+  expect open_acme().move is :unusable(place) and place.store == "west"
 }
 
 test "clearing one store that couldn't be read doesn't forget the copy in another" {

@@ -19,7 +19,7 @@ spec fn were_left_by(earlier: Tenant, copies: [Replica]) -> Bool {
         and ((has_log_of(earlier.owner, copies[0]) and has_log_of(other, copies[1]))
           or (has_log_of(earlier.owner, copies[1]) and has_log_of(other, copies[0])))
     }
-    :idle | :stranded(_) => copies.size == 1 and has_log_of(earlier.owner, copies[0])
+    :idle | :unusable(_) => copies.size == 1 and has_log_of(earlier.owner, copies[0])
   }
 }
 
@@ -59,7 +59,7 @@ spec fn can_carry_on(earlier: Tenant, copies: [Replica], owner: Int) -> Bool {
         and transfer.is_faithful(copies[owner].records, copies[1 - owner])
     }
     :draining(source) => copies.size == 2 and is_rebuilt(source, copies[1 - owner])
-    :idle | :stranded(_) => true
+    :idle | :unusable(_) => true
   }
 }
 

@@ -186,7 +186,7 @@ fn Session.try_control(edit self, name: Name, control: Control) {
   }
 
   if control is :step | :pause { @tenants[name].check_sending() }
-  if control is :wait | :resume and @tenants[name].move is :stranded(place) {
+  if control is :wait | :resume and @tenants[name].move is :unusable(place) {
     fail UnusableCopy { store: place.store }
   }
 

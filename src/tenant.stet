@@ -19,7 +19,7 @@ pub type Move =
   | idle
   | sending(destination: Replica)
   | draining(source: Replica)
-  | stranded(Place)  // This copy isn't the owner, and can't be used. It can only be cleared.
+  | unusable(Place)  // It can't be read or built on, and may not be there. It can only be cleared.
 
 pub type Outcome =
   | committed(Version)
@@ -49,13 +49,13 @@ pub data MoveFailed { cause: StoreError }
 pub unique type Tenant {
   pub readonly owner: Replica,
   pub readonly move: Move,
-  unreadable: List<Place>,  // each may have a copy, and is stranded in turn once the move is over
+  more_unusable: List<Place>,  // each takes its turn in `move`, once that would be idle
   ends_since_sweep: Size = 0,
 }
   claim fits(@owner, @move)
   claim is_copy_right(@owner, @move)
   // No move can start, and make a third copy, while another store may have one.
-  claim if @move is :idle { @unreadable.is_empty() }
+  claim if @move is :idle { @more_unusable.is_empty() }
   // Nothing that a move does, even if it fails, ends a transaction, changes what it sees or has
   // written, or gives it a conflict.
   claim every pub method except [begin, write, rollback, commit] {
@@ -76,19 +76,20 @@ pub unique type Tenant {
     if (old self).is_accepting() and (old self).has_one_owner() { @has_one_owner() }
   }
 
+// `unusable` has the places that couldn't be read, any of which may have a copy.
 pub fn Tenant.new(
   take owner: Replica,
   take move: Move = :idle,
-  take unreadable: List<Place> = [],
+  take unusable: List<Place> = [],
 ) -> Tenant {
   proved require fits(owner, move) and is_copy_right(owner, move)
 
-  if move is :idle { move = strand_next(edit unreadable) }
-  Tenant { owner, move, unreadable }
+  if move is :idle { move = next_unusable(edit unusable) }
+  Tenant { owner, move, more_unusable: unusable }
 }
 
-fn strand_next(edit unreadable: List<Place>) -> Move {
-  if unreadable.is_empty() { :idle } else { :stranded(unreadable.remove(0)) }
+fn next_unusable(edit waiting: List<Place>) -> Move {
+  if waiting.is_empty() { :idle } else { :unusable(waiting.remove(0)) }
 }
 
 pub fn Tenant.is_running(self, id: Text) -> Bool { @home(id).running.has(id) }
@@ -99,11 +100,11 @@ pub fn Tenant.has_transactions(self) -> Bool {
 
 // A store that couldn't be read counts as having one.
 pub fn Tenant.has_copy_in(self, store: Name) -> Bool {
-  if @owner.store() == store or @unreadable.any(place => place.store == store) { return true }
+  if @owner.store() == store or @more_unusable.any(place => place.store == store) { return true }
   match @move {
     :idle => false
     :sending(other) | :draining(other) => other.store() == store
-    :stranded(place) => place.store == store
+    :unusable(place) => place.store == store
   }
 }
 
@@ -253,7 +254,7 @@ fn Tenant.publish(edit self, take writes: Writes) {
 }
 
 pub fn Tenant.start_move(edit self, store: Name, pace: Pace) {
-  if @move is :stranded(unusable) { fail UnusableCopy { store: unusable.store } }
+  if @move is :unusable(found) { fail UnusableCopy { store: found.store } }
   if @move is not :idle { fail Refusal.unfinished_move }
   if store == @owner.store() { fail Refusal.already_there }
   @check_open(store)
@@ -262,7 +263,7 @@ pub fn Tenant.start_move(edit self, store: Name, pace: Pace) {
   plan = Plan { from: @owner.store(), pace }
   destination = Replica.create(place, :copying(plan), @owner.latest()) catch cause {
     may_have_copy = (place.is_listed() and place.exists()) catch _ { true }
-    if may_have_copy { @move = :stranded(place) }
+    if may_have_copy { @move = :unusable(place) }
     fail MoveFailed { cause }
   }
 
@@ -278,7 +279,7 @@ pub fn Tenant.check_sending(self) {
   match @move {
     :sending(_) => {}
     :draining(_) => fail Refusal.has_switched
-    :idle | :stranded(_) => fail Refusal.no_move
+    :idle | :unusable(_) => fail Refusal.no_move
   }
 }
 
@@ -292,7 +293,7 @@ pub fn Tenant.advance_move(edit self) {
   :sending(destination) = edit @move else panic("only a move that's sending advances")
   place = destination.place()
   is_caught_up = transfer.advance(@owner.records, edit destination) catch cause {
-    @move = :stranded(place)
+    @move = :unusable(place)
     fail MoveFailed { cause }
   }
 
@@ -319,12 +320,12 @@ fn Tenant.switch(edit self, to: Name) {
 // Removes the destination's copy. After the switch, the source first becomes the owner again.
 pub fn Tenant.cancel_move(edit self) {
   claim if succeeds and old @move is :draining(source) {
-    @owner.store() == source.store() and @is_accepting() and @move is :idle | :stranded(_)
+    @owner.store() == source.store() and @is_accepting() and @move is :idle | :unusable(_)
   }
 
   // Only a copy that's known to be the move's destination is removed, and so never its source.
   claim before Place.remove(removed) { (old self).destination() == removed.store }
-  claim if old @move is :stranded(_) { fails UnusableCopy }
+  claim if old @move is :unusable(_) { fails UnusableCopy }
 
   // A refusal changes nothing.
   claim if (fails Refusal) or (fails StoreClosed) or (fails SourceLost) or (fails UnusableCopy) {
@@ -346,7 +347,7 @@ pub fn Tenant.cancel_move(edit self) {
       @switch_back(to: store)
       @clear()
     }
-    :stranded(place) => fail UnusableCopy { store: place.store }
+    :unusable(place) => fail UnusableCopy { store: place.store }
   }
 }
 
@@ -427,7 +428,7 @@ pub fn Tenant.clear(edit self) {
     :sending(_) => fail Refusal.has_not_switched
     :draining(source) if @can_clear_source() => @remove_copy(source.place())
     :draining(_) => fail Refusal.source_in_use
-    :stranded(place) => @remove_copy(place)
+    :unusable(place) => @remove_copy(place)
   }
 }
 
@@ -442,8 +443,8 @@ fn Tenant.remove_copy(edit self, place: Place) {
     any Replica.check_restorable(owner) returned _ { identical(owner, (old self).owner) }
   }
 
-  is_unchecked = @move is :stranded(_)
-  @move = :stranded(place)  // This frees the copy's memory before the owner's files are read.
+  is_unchecked = @move is :unusable(_)
+  @move = :unusable(place)  // This frees the copy's memory before the owner's files are read.
   @owner.check_restorable()
   {
     place.check_apart_from(@owner.place())
@@ -458,7 +459,7 @@ fn Tenant.remove_copy(edit self, place: Place) {
     fail MoveFailed { cause }
   }
 
-  @move = strand_next(edit @unreadable)
+  @move = next_unusable(edit @more_unusable)
 }
 
 // Returns the store where this transaction runs.
@@ -505,6 +506,6 @@ fn Tenant.oldest_needed_by_move(self) -> Version {
   match @move {
     :sending(destination) => destination.latest()
     :draining(source) if not source.running.is_empty() => source.latest()
-    :draining(_) | :idle | :stranded(_) => @owner.latest()
+    :draining(_) | :idle | :unusable(_) => @owner.latest()
   }
 }

@@ -102,7 +102,7 @@ test "a cancel that failed can be repeated, and disturbs no transaction" {
 
   Fs.failing_calls = []
   if tenant.move is :draining(_) { tenant.cancel_move() }
-  if tenant.move is :stranded(_) { tenant.clear() }  // The destination couldn't be removed.
+  if tenant.move is :unusable(_) { tenant.clear() }  // The destination couldn't be removed.
   expect tenant.owner.store() == "east" and tenant.owner.latest() == 2
   for id in ["old", "new"] {
     expect tenant.get(id, "a") == Seen { value: "first", version: 1 }

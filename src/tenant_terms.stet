@@ -16,7 +16,7 @@ pub spec fn fits(owner: Replica, move: Move) -> Bool {
         and (source.running.is_empty() or owner.records.horizon <= source.latest())
         and every id, _ in source.running { not owner.running.has(id) }
     }
-    :idle | :stranded(_) => true
+    :idle | :unusable(_) => true
   }
 }
 
@@ -93,7 +93,7 @@ pub spec fn Tenant.destination(self) -> Name? {
   match @move {
     :sending(copied) => copied.store()
     :draining(_) => @owner.store()
-    :idle | :stranded(_) => none
+    :idle | :unusable(_) => none
   }
 }
 
@@ -101,7 +101,7 @@ pub spec fn Tenant.has_one_owner(self) -> Bool {
   match @move {
     :sending(other) | :draining(other) =>
       roles.is_stage_of_move(@owner.standing(), other.standing())
-    :idle | :stranded(_) => @is_accepting()
+    :idle | :unusable(_) => @is_accepting()
   }
 }
 
