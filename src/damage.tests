@@ -4,9 +4,10 @@ import io
 import system { FakeDisk }
 import ./fixtures { create_acme, open_acme, save }
 import ./pacing { Pace }
+import ./refusals { Refusal }
 import ./replica { Unrestorable }
 import ./stores { Root }
-import ./tenant { SourceLost, Tenant }
+import ./tenant { Tenant }
 
 with Fs, Disk, FileInfo, FileControl = FakeDisk.new()
 
@@ -124,7 +125,7 @@ test "no damage to the source's files lets a cancel lose a record" (
   files = copy Fs.files
   acme.cancel_move() catch failure {
     expect not damages.is_empty() and Fs.files[owner_log] == files[owner_log]
-    if failure is SourceLost(_) { expect Fs.files == files }
+    if failure is Refusal(:source_lost(_)) { expect Fs.files == files }
     acme.clear()  // A log that has lost its end may show the source as a second owner.
   }
 

@@ -1,6 +1,7 @@
 // The setup that the tests on a fake disk share. Their tenant is acme.
 import ./records { Writes }
 import ./recovery
+import ./refusals { Refusal }
 import ./replica { Replica }
 import ./stores { Name, Place, Root }
 import ./tenant { Tenant }
@@ -30,4 +31,9 @@ pub fn save(edit acme: Tenant, keys: Str, value: Text?) {
   acme.begin("save")
   for key, written in writes_of(keys, value) { acme.write("save", key, written) }
   expect acme.commit("save") is :committed(_)
+}
+
+// These need nothing to have gone wrong with a store, and none to be closed.
+pub fn is_routine(refusal: Refusal) -> Bool {
+  refusal is not :source_lost(_) | :store_closed(_) | :unusable_copy(_)
 }

@@ -3,10 +3,11 @@
 import io
 import random
 import system { FakeDisk }
-import ./fixtures { create_acme, data_folder, open_acme, save }
+import ./fixtures { create_acme, data_folder, is_routine, open_acme, save }
 import ./pacing { Pace }
+import ./refusals { Refusal }
 import ./stores { Name }
-import ./tenant { MoveFailed, Refusal, Tenant, UnusableCopy }
+import ./tenant { MoveFailed, Tenant }
 
 with Fs, Disk, FileInfo, FileControl = FakeDisk.new()
 
@@ -56,12 +57,12 @@ fn take_step(edit acme: Tenant, step: Step) {
 
 fn expect_movable(edit acme: Tenant) {
   if acme.move is :sending(_) | :draining(_) {
-    acme.cancel_move() catch Refusal(_) {}
+    acme.cancel_move() catch Refusal(refusal) { expect is_routine(refusal) }
   }
 
   // Each store may have an unusable copy.
   for _ in Store.all {
-    acme.clear() catch Refusal(_) {}
+    acme.clear() catch Refusal(refusal) { expect is_routine(refusal) }
   }
 
   acme.start_move("spare", Pace {})
@@ -81,7 +82,8 @@ fn check(steps: [Step]) {
 
     take_step(edit acme, step) catch failure {
       match failure {
-        Refusal(_) | UnusableCopy(_) | MoveFailed(_) => {}
+        Refusal(:unusable_copy(_)) | MoveFailed(_) => {}
+        Refusal(refusal) if is_routine(refusal) => {}
         else => panic("the owner's store works")
       }
     }

@@ -154,7 +154,7 @@ test "clearing one store that couldn't be read doesn't forget the copy in anothe
   Fs.denied = []
 
   acme.clear()
-  expect acme.start_move("south", Pace {}) fails tenant.UnusableCopy { store: "west" }
+  expect acme.start_move("south", Pace {}) fails :unusable_copy("west")
   acme.clear()
   expect acme.move is :idle and not acme_in("west").exists()
 }

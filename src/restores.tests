@@ -3,12 +3,13 @@
 import io
 import random
 import system { FakeDisk }
-import ./fixtures { acme_in, create_acme, find_acme, open_acme, save }
+import ./fixtures { acme_in, create_acme, find_acme, is_routine, open_acme, save }
 import ./pacing { Pace }
+import ./refusals { Refusal }
 import ./replica { Replica }
 import ./roles { Standing }
 import ./stores { Place, Root }
-import ./tenant { MoveFailed, Refusal, Tenant, UnusableCopy }
+import ./tenant { MoveFailed, Tenant }
 
 with Fs, Disk, FileInfo, FileControl = FakeDisk.new()
 
@@ -97,7 +98,9 @@ fn check(steps: [Step]) {
     version = acme.owner.latest()
     ahead = copies_after(version)
     take_step(edit acme, step) catch failure {
-      expect failure is Refusal(_) | UnusableCopy(_) | MoveFailed(_) or not ahead.is_empty()
+      expect (failure is Refusal(refusal) and is_routine(refusal))
+        or failure is Refusal(:unusable_copy(_)) | MoveFailed(_)
+        or not ahead.is_empty()
     }
 
     for (store, files) in ahead { expect files_in(store) == files }

@@ -7,12 +7,13 @@ import tasks
 import ./pacing { Pace }
 import ./progress
 import ./recovery { OutOfReach }
+import ./refusals { Refusal }
 import ./replica { Replica, Seen, Unrestorable }
 import ./roles { LostCommits }
 import ./roster { Roster, Stage }
 import ./script { Control, Mistake, MoveRequest, Operation, Statement, StoreControl }
 import ./stores { Name, Place, Root, StoreClosed, StoreError }
-import ./tenant { MoveFailed, Outcome, Refusal, SourceLost, Tenant, UnusableCopy }
+import ./tenant { MoveFailed, Outcome, Tenant }
 
 const killed_exit_code: u8 = 137  // what a shell reports for SIGKILL
 
@@ -156,12 +157,9 @@ fn Session.control(edit self, name: Name, control: Control) -> Bool {
   had_switched = @tenants[name].move is :draining(_)
   @try_control(name, control) catch failure {
     match failure {
-      Refusal(refusal) => @report_trouble(name, "refused, {refusal.reason}")
-      StoreClosed(e) => @report_trouble(name, "refused, {e}")
-      UnusableCopy(e) => @report_trouble(name, "refused, the copy in {e.store} is unusable")
-      SourceLost(e) => {
-        explain("{e.cause}")
-        @report_trouble(name, "refused, the copy in {e.cause.store} can't be read back")
+      Refusal(refusal) => {
+        if refusal is :source_lost(cause) { explain("{cause}") }
+        @report_trouble(name, "refused, {refusal}")
       }
       MoveFailed(e) => {
         @report_failed_move(name, e)
@@ -186,9 +184,7 @@ fn Session.try_control(edit self, name: Name, control: Control) {
   }
 
   if control is :step | :pause { @tenants[name].check_sending() }
-  if control is :wait | :resume and @tenants[name].move is :unusable(place) {
-    fail UnusableCopy { store: place.store }
-  }
+  if control is :wait | :resume { @tenants[name].check_no_unusable_copy() }
 
   // The destination may have been closed while its copy, or the owner's, couldn't be read.
   if control is :step | :wait | :resume

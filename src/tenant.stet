@@ -10,6 +10,7 @@ import ./history { Record, Version, is_written }
 import ./journal { Journal }
 import ./pacing { Pace }
 import ./records { Writes }
+import ./refusals { Refusal }
 import ./replica { Replica, Seen, Transaction }
 import ./roles { Plan }
 import ./stores { Name, Place, Root, StoreClosed, StoreError }
@@ -25,22 +26,6 @@ pub type Outcome =
   | committed(Version)
   | read_only                         // It wrote nothing, so it needs no version.
   | conflict(key: Text, store: Name)  // It was aborted, as that store has a later change.
-
-pub table Refusal  | reason: Str {
-  already_there    | "it's already in that store"
-  unfinished_move  | "its last move has to be cleared or canceled first"
-  no_move          | "no move is under way"
-  has_switched     | "the move has already switched"
-  has_not_switched | "the move hasn't switched yet"
-  source_in_use    | "old transactions are still running at the source"
-  source_disagrees | "the source's records don't agree with the owner's"
-}
-
-// Nobody can tell what the copy in this store was for, so it has to be cleared first.
-pub data UnusableCopy { store: Name }
-
-// The source's store has gone away since the tenant was opened, or its files were damaged.
-pub data SourceLost { cause: StoreError }
 
 // A store other than the owner failed, so transactions can go on. After a plain StoreError they
 // can't, because it isn't known what the owner has saved until the tenant is opened again.
@@ -254,7 +239,7 @@ fn Tenant.publish(edit self, take writes: Writes) {
 }
 
 pub fn Tenant.start_move(edit self, store: Name, pace: Pace) {
-  if @move is :unusable(found) { fail UnusableCopy { store: found.store } }
+  @check_no_unusable_copy()
   if @move is not :idle { fail Refusal.unfinished_move }
   if store == @owner.store() { fail Refusal.already_there }
   @check_open(store)
@@ -272,7 +257,16 @@ pub fn Tenant.start_move(edit self, store: Name, pace: Pace) {
 
 // Fails unless the store may receive this tenant.
 pub fn Tenant.check_open(self, store: Name) {
-  @owner.place().root.check_open(store) catch StoreError(cause) { fail MoveFailed { cause } }
+  @owner.place().root.check_open(store) catch failure {
+    match failure {
+      StoreClosed(closed) => fail Refusal.store_closed(closed)
+      StoreError(cause) => fail MoveFailed { cause }
+    }
+  }
+}
+
+pub fn Tenant.check_no_unusable_copy(self) {
+  if @move is :unusable(place) { fail Refusal.unusable_copy(place.store) }
 }
 
 pub fn Tenant.check_sending(self) {
@@ -325,10 +319,10 @@ pub fn Tenant.cancel_move(edit self) {
 
   // Only a copy that's known to be the move's destination is removed, and so never its source.
   claim before Place.remove(removed) { (old self).destination() == removed.store }
-  claim if old @move is :unusable(_) { fails UnusableCopy }
+  claim if old @move is :unusable(_) { fails Refusal.unusable_copy(_) }
 
   // A refusal changes nothing.
-  claim if (fails Refusal) or (fails StoreClosed) or (fails SourceLost) or (fails UnusableCopy) {
+  claim if fails Refusal(_) {
     identical(self, old self)
       and Journal.add_commits never called
       and Journal.set_role never called
@@ -338,8 +332,9 @@ pub fn Tenant.cancel_move(edit self) {
   // A closed store doesn't get the tenant back.
   claim before Tenant.switch_back(_, to) { last Root.is_closed(_, to) returned false }
 
+  @check_no_unusable_copy()
   match @move {
-    :idle => fail Refusal.no_move
+    :idle | :unusable(_) => fail Refusal.no_move
     :sending(destination) => @remove_copy(destination.place())
     :draining(source) => {
       store = source.store()
@@ -347,7 +342,6 @@ pub fn Tenant.cancel_move(edit self) {
       @switch_back(to: store)
       @clear()
     }
-    :unusable(place) => fail UnusableCopy { store: place.store }
   }
 }
 
@@ -357,7 +351,7 @@ fn Tenant.plan_return(self) -> List<Writes> {
   :draining(source) = @move else panic("only a move that has switched returns")
   if source.role() is not :retired(_) { fail Refusal.no_move }
   @check_open(source.store())
-  source.check_files(source.role()) catch cause { fail SourceLost { cause } }
+  source.check_files(source.role()) catch cause { fail Refusal.source_lost(cause) }
   @owner.records.bridge_from(source.records) else fail Refusal.source_disagrees
 }
 

@@ -84,7 +84,7 @@ test "a destination that fails as it's created has to be removed before the next
   Fs.failing_changes = [15]
   expect tenant.start_move("west", Pace {}) fails MoveFailed { .. }
   expect Fs.is_folder("data/west/acme.handover")
-  expect tenant.start_move("north", Pace {}) fails UnusableCopy { store: "west" }
+  expect tenant.start_move("north", Pace {}) fails :unusable_copy("west")
   tenant.clear()
   tenant.move_to("north")
 }

@@ -2,10 +2,11 @@
 // transaction can tell that a move happened.
 import random
 import system { FakeDisk }
-import ./fixtures { create_acme, open_acme }
+import ./fixtures { create_acme, is_routine, open_acme }
 import ./pacing { Pace }
+import ./refusals { Refusal }
 import ./replica { Seen }
-import ./tenant { Outcome, Refusal, Tenant }
+import ./tenant { Outcome, Tenant }
 
 with Fs, Disk, FileInfo, FileControl = FakeDisk.new()
 
@@ -103,7 +104,7 @@ fn compare(steps: [Step]) {
       model.running.clear()
     }
 
-    take_step(edit engine, edit model, step) catch Refusal(_) {}
+    take_step(edit engine, edit model, step) catch Refusal(refusal) { expect is_routine(refusal) }
     for client, transaction in model.running {
       expected = Setting.all.filter_map(key => (Text(key.name), try transaction.view.get(key)))
       expect engine.scan(client.name) == expected
