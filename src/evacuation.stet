@@ -8,7 +8,7 @@ fn Evacuation.order_for(self, customer: Tenant) -> Control {
   match customer.move {
     :draining(_) => :clear
     :sending(_) => :resume
-    :idle | :unusable(_) => :move(MoveRequest { to: @to, pace: @pace })
+    :idle | :canceled(_) | :unusable(_) => :move(MoveRequest { to: @to, pace: @pace })
   }
 }
 

@@ -6,7 +6,7 @@ pub type Phase = settled | copying | catching_up | on_both_sides | clearable | u
 
 pub fn phase(customer: Tenant) -> Phase {
   match customer.move {
-    :idle => :settled
+    :idle | :canceled(_) => :settled
     :sending(destination) => if destination.role() is :copying(_) { :copying } else { :catching_up }
     :draining(_) => if customer.can_clear_source() { :clearable } else { :on_both_sides }
     :unusable(_) => :unusable
@@ -16,7 +16,7 @@ pub fn phase(customer: Tenant) -> Phase {
 pub fn describe(customer: Tenant) -> Text {
   home = "in {customer.owner.store()}"
   match customer.move {
-    :idle => home
+    :idle | :canceled(_) => home
     :sending(destination) if destination.role() is :copying(_) => {
       copied = destination.records.key_count().with_noun("record", "records")
       "{home}, copying version {destination.latest()} to {destination.store()}, {copied} so far"

@@ -53,10 +53,10 @@ pub fn open_tenant(root: Root, name: Name) -> Tenant? {
   recovered
 }
 
-// Otherwise the canceled copy would look like a source, to which the tenant could go back.
+// A kill may have come before the canceled destination was removed.
 fn finish_cancel(name: Name, edit recovered: Tenant) {
-  if recovered.move is :draining(other) and other.role() is :canceled(_) {
-    recovered.clear() catch MoveFailed(MoveFailed { cause }) {
+  if recovered.move is :canceled(_) {
+    recovered.cancel_move() catch MoveFailed(MoveFailed { cause }) {
       Log.line(
         "handover: can't remove {name} in {cause.store}: {system.unquoted_line(cause.reason)}"
       )
@@ -144,7 +144,8 @@ fn open_copy(place: Place) -> Replica? {
 fn interrupted_move(owner: Replica, take other: Replica) -> Move {
   proved require other.latest() <= owner.latest()
 
-  if other.role() is :retired(_) | :canceled(_) { return :draining(other) }
+  if other.role() is :retired(_) { return :draining(other) }
+  if other.role() is :canceled(_) { return :canceled(other) }
 
   // If the destination was away for a while, the source may have forgotten commits that it lacks.
   can_resume = other.role().source() == owner.store()

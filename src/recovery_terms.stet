@@ -14,7 +14,7 @@ spec fn has_log_of(earlier: Replica, opened: Replica) -> Bool {
 // A run ended with the tenant in this state, and these copies were then found, in either order.
 spec fn were_left_by(earlier: Tenant, copies: [Replica]) -> Bool {
   earlier.has_one_owner() and match earlier.move {
-    :sending(other) | :draining(other) => {
+    :sending(other) | :draining(other) | :canceled(other) => {
       copies.size == 2
         and ((has_log_of(earlier.owner, copies[0]) and has_log_of(other, copies[1]))
           or (has_log_of(earlier.owner, copies[1]) and has_log_of(other, copies[0])))
@@ -30,6 +30,7 @@ spec fn carries_on_from(earlier: Tenant, opened: Tenant) -> Bool {
     and (every key: Text { opened.current(key) == earlier.current(key) })
     and (opened.move is :sending(_)) == (earlier.move is :sending(_))
     and (opened.move is :draining(_)) == (earlier.move is :draining(_))
+    and (opened.move is :canceled(_)) == (earlier.move is :canceled(_))
 }
 
 spec fn is_rebuilt(earlier: Replica, opened: Replica) -> Bool {
@@ -58,7 +59,7 @@ spec fn can_carry_on(earlier: Tenant, copies: [Replica], owner: Int) -> Bool {
         and is_rebuilt(destination, copies[1 - owner])
         and transfer.is_faithful(copies[owner].records, copies[1 - owner])
     }
-    :draining(source) => copies.size == 2 and is_rebuilt(source, copies[1 - owner])
+    :draining(other) | :canceled(other) => copies.size == 2 and is_rebuilt(other, copies[1 - owner])
     :idle | :unusable(_) => true
   }
 }
@@ -69,7 +70,7 @@ proof fn copies_can_carry_on(earlier: Tenant, copies: [Replica], owner: Int) {
   claim can_carry_on(earlier, copies, owner)
 
   replay_rebuilds_memory(earlier.owner, copies[owner])
-  if earlier.move is :sending(other) | :draining(other) {
+  if earlier.move is :sending(other) | :draining(other) | :canceled(other) {
     replay_rebuilds_memory(other, copies[1 - owner])
   }
 }

@@ -24,7 +24,7 @@ pub fn stage_in(store: Name, customer: Tenant, is_moving: Bool) -> Stage? {
     :draining(_) => if customer.can_clear_source() { :clearable } else { :waiting }
     :sending(destination) if destination.store() == store => :arriving
     :sending(_) if is_owner and is_moving => :leaving
-    :sending(_) | :idle | :unusable(_) => if is_owner { :ready } else { :waiting }
+    :sending(_) | :idle | :canceled(_) | :unusable(_) => if is_owner { :ready } else { :waiting }
   }
 }
 

@@ -49,7 +49,7 @@ spec fn Session.has_views_of(self, earlier: Session) -> Bool {
 }
 
 spec fn Session.is_settled(self, name: Name) -> Bool {
-  @tenants.get(name) is some(customer) and customer.move is :idle | :draining(_)
+  @tenants.get(name) is some(customer) and customer.move is not :sending(_) | :unusable(_)
 }
 
 pub fn Session.new(take root: Root) -> Session {

@@ -19,7 +19,9 @@ import ./transfer
 pub type Move =
   | idle
   | sending(destination: Replica)
-  | draining(source: Replica)
+  | draining(source: Replica)  // It has switched, and the source finishes its old transactions.
+  // The source owns the tenant again. The call that leads here goes on to remove the destination.
+  | canceled(destination: Replica)
   | unusable(Place)  // It can't be read or built on, and may not be there. It can only be cleared.
 
 pub type Outcome =
@@ -88,7 +90,7 @@ pub fn Tenant.has_copy_in(self, store: Name) -> Bool {
   if @owner.store() == store or @more_unusable.any(place => place.store == store) { return true }
   match @move {
     :idle => false
-    :sending(other) | :draining(other) => other.store() == store
+    :sending(other) | :draining(other) | :canceled(other) => other.store() == store
     :unusable(place) => place.store == store
   }
 }
@@ -273,7 +275,7 @@ pub fn Tenant.check_sending(self) {
   match @move {
     :sending(_) => {}
     :draining(_) => fail Refusal.has_switched
-    :idle | :unusable(_) => fail Refusal.no_move
+    :idle | :canceled(_) | :unusable(_) => fail Refusal.no_move
   }
 }
 
@@ -333,23 +335,23 @@ pub fn Tenant.cancel_move(edit self) {
   claim before Tenant.switch_back(_, to) { last Root.is_closed(_, to) returned false }
 
   @check_no_unusable_copy()
-  match @move {
-    :idle | :unusable(_) => fail Refusal.no_move
-    :sending(destination) => @remove_copy(destination.place())
-    :draining(source) => {
-      store = source.store()
-      @update_source(@plan_return())
-      @switch_back(to: store)
-      @clear()
-    }
+  if @move is :draining(source) {
+    store = source.store()
+    bridge = @plan_return()
+
+    // allow(slow-guard): It looks at each running transaction once, as `switch_back` does anyway.
+    @update_source(bridge)
+    @switch_back(to: store)
   }
+
+  :sending(destination) | :canceled(destination) = @move else fail Refusal.no_move
+  @remove_copy(destination.place())
 }
 
 // Makes every refusal, before anything is written. Returns the source's bridge to the commits that
 // the owner still has.
 fn Tenant.plan_return(self) -> List<Writes> {
   :draining(source) = @move else panic("only a move that has switched returns")
-  if source.role() is not :retired(_) { fail Refusal.no_move }
   @check_open(source.store())
   source.check_files(source.role()) catch cause { fail Refusal.source_lost(cause) }
   @owner.records.bridge_from(source.records) else fail Refusal.source_disagrees
@@ -388,23 +390,27 @@ fn Tenant.update_source(edit self, take bridge: List<Writes>) {
 fn Tenant.switch_back(edit self, to: Name) {
   proved require @move is :draining(updated)
     and updated.store() == to
-    and updated.role() is :retired(_)
     and can_take_over(@owner, updated)
   claim if succeeds {
-    @is_accepting() and @owner.store() == to and @can_clear_source()
+    @is_accepting()
+      and @owner.store() == to
+      and @move is :canceled(destination)
+      and destination.store() == (old self).owner.store()
   }
 
   claim if (old self).is_accepting() { @has_one_owner() }
-  claim @move is :draining(_)
+  claim @move is :draining(_) | :canceled(_)
   claim every key: Text { @current(key) == (old self).current(key) }
   claim every id: Text {
     every key: Text { @view(id, key) == (old self).view(id, key) }
   }
 
-  :draining(source) = edit @move else panic("only a move that has switched returns")
   @owner.set_role(:canceled(to))
-  source.take_transactions(edit @owner)
-  swap(edit @owner, edit source)
+  :draining(retired) =
+    replace(edit @move, :idle) else panic("only a move that has switched returns")
+  var destination = replace(edit @owner, retired)
+  @owner.take_transactions(edit destination)
+  @move = :canceled(destination)
   @owner.set_role(:owner)
 }
 
@@ -415,10 +421,10 @@ pub fn Tenant.can_clear_source(self) -> Bool {
   @move is :draining(source) and source.running.is_empty()
 }
 
-// Removes the source's copy.
+// Removes the source's copy, or an unusable one.
 pub fn Tenant.clear(edit self) {
   match @move {
-    :idle => fail Refusal.no_move
+    :idle | :canceled(_) => fail Refusal.no_move
     :sending(_) => fail Refusal.has_not_switched
     :draining(source) if @can_clear_source() => @remove_copy(source.place())
     :draining(_) => fail Refusal.source_in_use
@@ -500,6 +506,6 @@ fn Tenant.oldest_needed_by_move(self) -> Version {
   match @move {
     :sending(destination) => destination.latest()
     :draining(source) if not source.running.is_empty() => source.latest()
-    :draining(_) | :idle | :unusable(_) => @owner.latest()
+    :draining(_) | :idle | :canceled(_) | :unusable(_) => @owner.latest()
   }
 }

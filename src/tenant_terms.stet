@@ -11,10 +11,15 @@ pub spec fn fits(owner: Replica, move: Move) -> Bool {
         and owner.records.horizon <= destination.latest() <= owner.latest()
     }
     :draining(source) => {
-      source.role() is :retired(_) | :canceled(_)
+      source.role() is :retired(_)
         and source.latest() <= owner.latest()
         and (source.running.is_empty() or owner.records.horizon <= source.latest())
         and every id, _ in source.running { not owner.running.has(id) }
+    }
+    :canceled(destination) => {
+      destination.role() is :canceled(_)
+        and destination.latest() <= owner.latest()
+        and destination.running.is_empty()
     }
     :idle | :unusable(_) => true
   }
@@ -91,7 +96,7 @@ pub spec fn Tenant.is_accepting(self) -> Bool { @owner.role() is :owner }
 // The store that the move is going to, or has gone to. Nothing is known of an unusable copy.
 pub spec fn Tenant.destination(self) -> Name? {
   match @move {
-    :sending(copied) => copied.store()
+    :sending(copied) | :canceled(copied) => copied.store()
     :draining(_) => @owner.store()
     :idle | :unusable(_) => none
   }
@@ -99,7 +104,7 @@ pub spec fn Tenant.destination(self) -> Name? {
 
 pub spec fn Tenant.has_one_owner(self) -> Bool {
   match @move {
-    :sending(other) | :draining(other) =>
+    :sending(other) | :draining(other) | :canceled(other) =>
       roles.is_stage_of_move(@owner.standing(), other.standing())
     :idle | :unusable(_) => @is_accepting()
   }
