@@ -3,6 +3,7 @@ import cli
 import io
 import system { Stdout }
 import server/wal
+import ./diagnostics { explain }
 import ./journal
 import ./recovery
 import ./script { Mistake }
@@ -53,7 +54,8 @@ fn run(options: Options, compaction_bytes: Int, edit line_number: Int) -> Ending
 }
 
 fn report(ending: Ending, message: Str) -> u8 {
-  io.report(ending.code, "handover: {system.unquoted_line(message)}")
+  explain(system.unquoted_line(message))
+  ending.code
 }
 
 // Tests pass a small `compaction_bytes`, so that a short script compacts its logs.

@@ -8,8 +8,6 @@ part of stores
 
 const away_reason = "it's away, as its folder holds nothing that this program put there"
 
-pub fn StoreError.is_away(self) -> Bool { @reason == away_reason }
-
 type Store { root: read Root, name: read Name }
 
 // Each run begins with this. It gives up the stores whose folders were removed, and protects those
@@ -18,14 +16,12 @@ type Store { root: read Root, name: read Name }
 pub fn take_stock(root: Root) {
   listed = io.list_names(root.path)
   for notes in [root.notes(), root.closed()] {
-    keep_notes(notes, listed) catch e { Log.line("handover: can't update the list of stores: {e}") }
+    keep_notes(notes, listed) catch e { explain("can't update the list of stores: {e}") }
   }
 
   for name in listed.filter_map(name => Name.of(name)) {
     store = Store { root, name }
-    store.adopt() catch e {
-      Log.line("handover: store {name}: {system.unquoted_line("{e}")}")
-    }
+    store.adopt() catch e { explain("store {name}: {system.unquoted_line("{e}")}") }
   }
 }
 
@@ -62,7 +58,9 @@ fn Store.check(self) {
   if found?.kind == :link { fail @error("a store can't be a symbolic link") }
 
   is_away = @is_away() catch e { fail @error("{e}") }
-  if is_away { fail @error(away_reason) }
+  if is_away {
+    fail StoreError { store: @name, reason: away_reason, is_away: true }
+  }
 }
 
 fn Store.error(self, reason: Str) -> StoreError { StoreError { store: @name, reason } }

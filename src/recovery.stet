@@ -2,6 +2,7 @@
 part recovery_terms
 
 import system
+import ./diagnostics { explain }
 import ./journal
 import ./replica { Replica }
 import ./roles
@@ -35,7 +36,7 @@ pub fn open_tenant(root: Root, name: Name) -> Tenant? {
     invariant every opened in copies { is_fresh(opened) }
 
     found = open_copy(place) catch e {
-      Log.line("handover: can't read {name} in {e.store}: {system.unquoted_line(e.reason)}")
+      explain("can't read {name} in {e.store}: {system.unquoted_line(e.reason)}")
       unusable.push(place)
       continue
     }
@@ -57,9 +58,7 @@ pub fn open_tenant(root: Root, name: Name) -> Tenant? {
 fn finish_cancel(name: Name, edit recovered: Tenant) {
   if recovered.move is :canceled(_) {
     recovered.cancel_move() catch MoveFailed(MoveFailed { cause }) {
-      Log.line(
-        "handover: can't remove {name} in {cause.store}: {system.unquoted_line(cause.reason)}"
-      )
+      explain("can't remove {name} in {cause.store}: {system.unquoted_line(cause.reason)}")
     }
   }
 }

@@ -2,8 +2,9 @@
 part store_control, evacuation
 
 import io
-import system
+import system { unquoted_line }
 import tasks
+import ./diagnostics { explain }
 import ./pacing { Pace }
 import ./progress
 import ./recovery { OutOfReach }
@@ -158,7 +159,7 @@ fn Session.control(edit self, name: Name, control: Control) -> Bool {
   @try_control(name, control) catch failure {
     match failure {
       Refusal(refusal) => {
-        if refusal is :source_lost(cause) { explain("{cause}") }
+        if refusal is :source_lost(cause) { explain(unquoted_line("{cause}")) }
         @report_trouble(name, "refused, {refusal}")
       }
       MoveFailed(e) => {
@@ -272,7 +273,7 @@ fn Session.report_failed_move(edit self, name: Name, failure: MoveFailed) {
   claim @has_trouble
 
   cause = failure.cause
-  if cause.is_away() { Log.line("handover: store {cause.store}: it's away") }
+  if cause.is_away { explain("store {cause.store}: it's away") }
   @report_trouble(name, "store {cause.store} failed, {cause.reason}")
   @show_status(name)
 }

@@ -12,7 +12,7 @@ fn Session.control_store(edit self, store: Name, control: StoreControl) {
   } catch failure {
     match failure {
       StoreError(e) => {
-        explain("{e}")
+        explain(unquoted_line("{e}"))
         @report_trouble("store {store}", "refused, it can't be read")
       }
       io.Error(e) => @report_trouble("store {store}", "failed, {e}")
@@ -80,12 +80,10 @@ fn Session.survey(edit self, store: Name, is_listing: Bool = false) -> Roster {
 }
 
 fn Session.report_unopened(edit self, name: Name, reason: Str) {
-  explain(reason)
+  explain(unquoted_line(reason))
   @report_trouble(name, "can't be opened")
 }
 
 fn say_store(store: Name, state: Str, tenants: Roster) {
   say("store {store}", "{state}, {tenants.size().with_noun("tenant", "tenants")}")
 }
-
-fn explain(reason: Str) { Log.line("handover: {system.unquoted_line(reason)}") }

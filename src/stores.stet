@@ -6,6 +6,7 @@ import file_details
 import io
 import system
 import unix
+import ./diagnostics { explain }
 
 // The name of a store or a tenant. It has no capitals, since some disks ignore case.
 pub type Name = Text where is_name(it)
@@ -20,7 +21,7 @@ pub const max_tenant_name_size = 246
 pub type TenantName = Name where it.size <= max_tenant_name_size
 
 // A file couldn't be read or written. A write that failed may still have been saved.
-pub data StoreError { store: Name, reason: Text }
+pub data StoreError { store: Name, reason: Text, is_away: Bool = false }
 
 pub StoreError is Shown {
   fn text(self) -> Text { "store {@store}: {@reason}" }

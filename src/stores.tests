@@ -43,7 +43,7 @@ test "a store that can't be marked is still protected" {
   take_stock(data_folder())
   io.remove_tree("data/west")
   io.make_folders("data/west")
-  expect west().exists() fails StoreError { reason: away_reason, .. }
+  expect west().exists() fails StoreError { reason: away_reason, is_away: true, .. }
 }
 
 test "a store can have the longest name that the disk allows" {
