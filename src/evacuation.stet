@@ -77,7 +77,7 @@ fn Session.finish_evacuation(edit self, store: Name) {
 // Does nothing unless the store is being evacuated.
 fn Session.stop_evacuation(edit self, store: Name) {
   stopped = @evacuations.swap_remove(store) else return
-  say_store(store, "closed", stopped.tenants)
+  say_store(store, "closed", stopped.tenants.size())
 }
 
 // Otherwise it would start the move again.

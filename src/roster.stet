@@ -7,7 +7,8 @@ import ./tenant { Tenant }
 pub type Stage =
   | clearable  // Its source, wherever that is, can be cleared.
   | leaving    // Its move out is taking steps.
-  | ready      // It's the store's to move or resume, or it couldn't be opened.
+  | ready      // It's the store's to move or resume.
+  | unopened   // It couldn't be opened, so nothing is known of it.
   | arriving   // Its move in hasn't switched.
   | waiting    // Its source has old transactions, or this store's copy is unusable.
 
@@ -55,5 +56,8 @@ pub fn Roster.first(self, stage: Stage) -> Name? { (try @by_stage.get(stage)).fi
 // Returns the tenant that an evacuation's turn should clear, move or resume.
 pub fn Roster.next(self) -> Name? {
   if @first(:clearable) is some(name) { return name }
-  if @first(:leaving) is none { @first(:ready) } else { none }
+  if @first(:leaving) is not none { return none }
+
+  // One that couldn't be opened is tried again when it would be the next to move.
+  [Stage.ready, :unopened].filter_map(stage => @first(stage)).min()
 }

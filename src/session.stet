@@ -146,7 +146,7 @@ fn Session.operate(edit self, id: Text, operation: Operation) {
     }
   }
 
-  if progress.phase(customer) != earlier { @show_status(name) }
+  if progress.phase(customer) != earlier { @track_and_show(name) }
 }
 
 // Returns false if it was refused or failed.
@@ -214,7 +214,7 @@ fn Session.try_control(edit self, name: Name, control: Control) {
     :status => {}
   }
 
-  @show_status(name)
+  @track_and_show(name)
 }
 
 // After a kill, nobody knows whether a move had switched. So it's fine to resume one that had.
@@ -259,12 +259,16 @@ fn Session.advance(edit self, name: Name) {
     return @stop_evacuating_owner(name)
   }
 
-  if progress.phase(@tenants[name]) != earlier { @show_status(name) }
+  if progress.phase(@tenants[name]) != earlier { @track_and_show(name) }
 }
 
-// Each change in a move's phase, and each pause, is shown. So evacuations learn of them here too.
-fn Session.show_status(edit self, name: Name) {
+// Each change in a move's phase, and each pause, has to go through this.
+fn Session.track_and_show(edit self, name: Name) {
   @update_rosters(name)
+  @show_status(name)
+}
+
+fn Session.show_status(self, name: Name) {
   is_paused = @tenants[name].move is :sending(_) and not @moving.has(name)
   say(name, progress.describe(@tenants[name]) + if is_paused { " (paused)" } else { "" })
 }
@@ -275,7 +279,7 @@ fn Session.report_failed_move(edit self, name: Name, failure: MoveFailed) {
   cause = failure.cause
   if cause.is_away { explain("store {cause.store}: it's away") }
   @report_trouble(name, "store {cause.store} failed, {cause.reason}")
-  @show_status(name)
+  @track_and_show(name)
 }
 
 // The script goes on after this, so that running transactions aren't lost.

@@ -27,7 +27,21 @@ fn Session.list(edit self, store: Name) {
     none => if @root.is_closed(store) { "closed" } else { "open" }
   }
 
-  say_store(store, state, @survey(store, is_listing: true))
+  var count = 0
+  for name in @root.tenants_in(store) {
+    stage = @find_stage(store, name) catch failure {
+      @report_unopened(name, "{failure}")
+      count += 1
+      continue
+    }
+
+    if stage is none { continue }
+    @update_rosters(name)  // It may have vanished from a store, and been created again in this one.
+    @show_status(name)
+    count += 1
+  }
+
+  say_store(store, state, count)
 }
 
 fn Session.evacuate(edit self, store: Name, to: Name, pace: Pace) {
@@ -42,7 +56,7 @@ fn Session.evacuate(edit self, store: Name, to: Name, pace: Pace) {
   @root.close(store)
   @evacuations[store] = Evacuation { to, pace, tenants }
   if tenants.size() == 0 { return @stop_evacuation(store) }
-  say_store(store, "evacuating to {to}", tenants)
+  say_store(store, "evacuating to {to}", tenants.size())
 }
 
 fn Session.refusal_to_evacuate(self, store: Name, to: Name, tenants: Roster) -> Text? {
@@ -57,26 +71,24 @@ fn Session.reopen(edit self, store: Name) {
   // This comes first, as the store may be open even after a failure.
   @evacuations.swap_remove(store)
   @root.reopen(store)
-  say_store(store, "open", tenants)
+  say_store(store, "open", tenants.size())
 }
 
-// Opens each of the store's tenants, since a folder alone may be what a kill left of a create.
-fn Session.survey(edit self, store: Name, is_listing: Bool = false) -> Roster {
+// Prints nothing. A tenant that can't be opened is reported if an evacuation comes to it.
+fn Session.survey(edit self, store: Name) -> Roster {
   var tenants = Roster()
   for name in @root.tenants_in(store) {
-    exists = @try_open(name) catch failure {
-      if is_listing { @report_unopened(name, "{failure}") }
-      tenants.put(name, :ready)
-      continue
-    }
-
-    if not exists { continue }
-    stage = roster.stage_in(store, @tenants[name], @moving.has(name)) else continue
-    if is_listing { @show_status(name) }
-    tenants.put(name, stage)
+    tenants.put(name, @find_stage(store, name) catch _ { :unopened })
   }
 
   tenants
+}
+
+// Opens the tenant, since a folder alone may be what a kill left of a create. Returns none if the
+// store has no copy of it.
+fn Session.find_stage(edit self, store: Name, name: Name) -> Stage? {
+  if not @try_open(name) { return none }
+  roster.stage_in(store, @tenants[name], @moving.has(name))
 }
 
 fn Session.report_unopened(edit self, name: Name, reason: Str) {
@@ -84,6 +96,6 @@ fn Session.report_unopened(edit self, name: Name, reason: Str) {
   @report_trouble(name, "can't be opened")
 }
 
-fn say_store(store: Name, state: Str, tenants: Roster) {
-  say("store {store}", "{state}, {tenants.size().with_noun("tenant", "tenants")}")
+fn say_store(store: Name, state: Str, count: Int) {
+  say("store {store}", "{state}, {count.with_noun("tenant", "tenants")}")
 }
