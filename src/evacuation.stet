@@ -27,7 +27,7 @@ fn Session.attend_to_next(edit self, store: Name) -> Bool {
   while @next_to_evacuate(store) is some(name) {
     if @tenants.get(name) is some(customer) {
       order = @evacuations[store].order_for(customer)
-      return @control(name, order)
+      return @control(name, order) is :done
     }
 
     // Its files may have changed while it was closed, and then another tenant may come first.

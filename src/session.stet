@@ -149,33 +149,43 @@ fn Session.operate(edit self, id: Text, operation: Operation) {
   if progress.phase(customer) != earlier { @track_and_show(name) }
 }
 
-// Returns false if it was refused or failed.
-fn Session.control(edit self, name: Name, control: Control) -> Bool {
+type Verdict = done | refused | failed
+
+// An evacuation stops when a move out of its store is held up or undone before the switch.
+table stops_evacuation(control: Control, verdict: Verdict, had_switched: Bool) -> Bool {
+  _                 | _        | true => false
+  _                 | :refused | _    => false
+  :pause or :cancel | :done    | _    => true
+  _                 | :done    | _    => false
+  :clear            | :failed  | _    => false
+  _                 | :failed  | _    => true
+}
+
+fn Session.control(edit self, name: Name, control: Control) -> Verdict {
   // A `wait` that reports no trouble leaves no move short of its switch, and no unusable copy.
   claim if succeeds and control is :wait { @has_trouble or @is_settled(name) }
 
   @open(name)
   had_switched = @tenants[name].move is :draining(_)
+  var verdict = Verdict.done
   @try_control(name, control) catch failure {
     match failure {
       Refusal(refusal) => {
-        if refusal is :source_lost(cause) { explain(unquoted_line("{cause}")) }
-        @report_trouble(name, "refused, {refusal}")
+        @report_refusal(name, refusal)
+        verdict = :refused
       }
       MoveFailed(e) => {
         @report_failed_move(name, e)
-        if control is not :clear and not had_switched { @stop_evacuating_owner(name) }
+        verdict = :failed
       }
       StoreError(e) => fail e
       LostCommits(e) => fail e
       Unrestorable(e) => fail e
     }
-
-    return false
   }
 
-  if control is :pause | :cancel and not had_switched { @stop_evacuating_owner(name) }
-  true
+  if stops_evacuation(control, verdict, had_switched) { @stop_evacuating_owner(name) }
+  verdict
 }
 
 fn Session.try_control(edit self, name: Name, control: Control) {
@@ -271,6 +281,13 @@ fn Session.track_and_show(edit self, name: Name) {
 fn Session.show_status(self, name: Name) {
   is_paused = @tenants[name].move is :sending(_) and not @moving.has(name)
   say(name, progress.describe(@tenants[name]) + if is_paused { " (paused)" } else { "" })
+}
+
+fn Session.report_refusal(edit self, name: Name, refusal: Refusal) {
+  claim @has_trouble
+
+  if refusal is :source_lost(cause) { explain(unquoted_line("{cause}")) }
+  @report_trouble(name, "refused, {refusal}")
 }
 
 fn Session.report_failed_move(edit self, name: Name, failure: MoveFailed) {
