@@ -12,22 +12,33 @@ const max_leftover_bytes = 1024
 // Opening a log writes to its folder, and a copy that proves to be blank is then removed. So this
 // fails unless the folder has a saved log, or nothing but what a kill could have left.
 fn check_folder(place: Place) {
-  folder = place.folder()
-  stranger = (if has_saved_log(place) { none } else { find_stranger(folder) }) catch failure {
-    fail place.error(match failure {
-      error.Error(e) => "\"{folder}\": {e}"
-      io.Error(e) => "{e}"
-      StoreError(e) => e.reason
-    })
-  }
-
-  if stranger is some(what) {
-    fail place.error("\"{folder}\": it has no saved log, but {what}")
+  {
+    if not probe_for_saved_log(place) { check_only_leftovers(place) }
+  } catch failure {
+    match failure {
+      error.Error(e) => fail place.error("\"{place.folder()}\": {e}")
+      io.Error(e) => fail place.error("{e}")
+      StoreError(e) => fail e
+    }
   }
 }
 
-fn has_saved_log(place: Place) -> Bool {
-  has_entry(place.folder()) catch error.Error { cause: :missing, .. } { has_lone_log(place) }
+// Returns true if the folder's log has a whole entry. It may write to the store's trash.
+fn probe_for_saved_log(place: Place) -> Bool {
+  has_entry(place.folder()) catch error.Error { cause: :missing, .. } {
+    lone = log_files.first_where(name => has_bytes("{place.folder()}/{name}")) else return false
+    copy_to_trash_and_probe(place, lone)
+  }
+}
+
+// One of a log's two files is a spare, which opening makes again if it's missing. Reading needs
+// both, so a lone file is read from a duplicate, beside an empty spare.
+fn copy_to_trash_and_probe(place: Place, lone: Str) -> Bool {
+  place.with_scratch(scratch => {
+    for name in log_files { io.save("{scratch}/{name}", "", durable: false) }
+    io.copy_file("{place.folder()}/{lone}", "{scratch}/{lone}", durable: false)
+    has_entry(scratch)
+  })
 }
 
 fn has_entry(folder: Path) -> Bool {
@@ -42,35 +53,45 @@ fn has_entry(folder: Path) -> Bool {
   is_found
 }
 
-// One of a log's two files is a spare, which opening makes again if it's missing. Reading needs
-// both, so it's done on a duplicate.
-fn has_lone_log(place: Place) -> Bool {
-  lone = log_files.first_where(name => has_bytes("{place.folder()}/{name}")) else return false
-  place.with_scratch(scratch => {
-    for name in log_files { io.save("{scratch}/{name}", "", durable: false) }
-    io.copy_file("{place.folder()}/{lone}", "{scratch}/{lone}", durable: false)
-    has_entry(scratch)
-  })
+// Fails if a kill couldn't have left this folder, which has no saved log.
+fn check_only_leftovers(place: Place) {
+  folder = place.folder()
+  if file_details.metadata(folder, follow: false)?.kind == :link {
+    fail not_leftovers(place, "is a link")
+  }
+
+  names = io.list_names(folder)
+  was_written = had_begun_writing(folder, names)
+  for name in names {
+    if not is_leftover(folder, name, was_written) { fail not_leftovers(place, "holds {name}") }
+  }
 }
 
-// Describes something in a folder with no saved log that a kill couldn't have left.
-fn find_stranger(folder: Path) -> Text? {
-  if file_details.metadata(folder, follow: false)?.kind == :link { return "is a link" }
+fn not_leftovers(place: Place, why: Str) -> StoreError {
+  place.error("\"{place.folder()}\": it has no saved log, but {why}")
+}
 
-  // Both files are made before anything is written.
-  names = io.list_names(folder)
-  was_written =
-    log_files.all(name => names.has(name)) and log_files.any(name => has_bytes("{folder}/{name}"))
+// Both of a log's files are made before anything is written to either.
+fn had_begun_writing(folder: Path, names: [Text]) -> Bool {
+  if not log_files.all(name => names.has(name)) { return false }
+  log_files.any(name => has_bytes("{folder}/{name}"))
+}
 
-  stranger = try names.first_where(name => {
-    path: Path = "{folder}/{name}"
-    is_ours = log_files.has(name) or (was_written and name == torn_file)
-    not is_ours
-      or file_details.metadata(path, follow: false)?.kind != :file
-      or io.read(path).count(byte => byte != 0) > if was_written { max_leftover_bytes } else { 0 }
-  })
+fn is_leftover(folder: Path, name: Str, was_written: Bool) -> Bool {
+  limit = leftover_limit(name, was_written) else return false
+  path: Path = "{folder}/{name}"
+  if file_details.metadata(path, follow: false)?.kind != :file { return false }
+  io.read(path).count(byte => byte != 0) <= limit
+}
 
-  "holds {stranger}"
+// Returns how many bytes that aren't zeros a kill could have left in a file of this name, or none
+// if it couldn't have left that file at all.
+fn leftover_limit(name: Str, was_written: Bool) -> Int? {
+  if not was_written {
+    return if log_files.has(name) { 0 } else { none }
+  }
+
+  if log_files.has(name) or name == torn_file { max_leftover_bytes } else { none }
 }
 
 fn has_bytes(path: Path) -> Bool { io.stat(path) is some(found) and found.size > 0 }
