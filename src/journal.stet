@@ -37,6 +37,15 @@ spec fn with_entry(log: Contents, entry: Entry) -> Contents {
   }
 }
 
+// It's given a log's entries, in order.
+trait Follower { apply(edit self, take entry: Entry) }
+
+// Returns false if the bytes aren't an entry, which makes the library refuse the log.
+fn decode_into<F: Follower>(edit follower: F, encoded: [u8]) -> Bool {
+  follower.apply(bytes.try_decode<Entry>(encoded) else return false)
+  true
+}
+
 // What has been rebuilt from the entries that were read so far.
 type Replay { role: Role, records: Records, seen: ProofOnly<Contents> }
   claim @seen.role == @role and @seen.is_replayed_as(@records)
@@ -45,19 +54,21 @@ fn Replay.new() -> Replay {
   Replay { role: :blank, records: Records(0), seen: no_entries() }
 }
 
-fn Replay.apply(edit self, take entry: Entry) {
-  claim identical(@seen, with_entry(old @seen, old entry))
+Replay is Follower {
+  fn apply(edit self, take entry: Entry) {
+    claim identical(@seen, with_entry(old @seen, old entry))
 
-  @seen = proof_only(with_entry(@seen, entry))
-  match take entry {
-    :start(role, snapshot) => (@role, @records) = (role, Records(snapshot))
-    :page(page) => @records.load(page)
-    :commits(commits) => {
-      spec added = commits
-      @records.commit_all(commits)
-      proof contents.holds_with_commits(old @seen, added, @records)
+    @seen = proof_only(with_entry(@seen, entry))
+    match take entry {
+      :start(role, snapshot) => (@role, @records) = (role, Records(snapshot))
+      :page(page) => @records.load(page)
+      :commits(commits) => {
+        spec added = commits
+        @records.commit_all(commits)
+        proof contents.holds_with_commits(old @seen, added, @records)
+      }
+      :role(role) => @role = role
     }
-    :role(role) => @role = role
   }
 }
 
@@ -65,15 +76,17 @@ fn Replay.apply(edit self, take entry: Entry) {
 type Outline { role: Role, latest: Version, seen: ProofOnly<Contents> }
   claim @seen.role == @role and @seen.latest() == @latest
 
-fn Outline.apply(edit self, entry: Entry) {
-  claim identical(@seen, with_entry(old @seen, entry))
+Outline is Follower {
+  fn apply(edit self, take entry: Entry) {
+    claim identical(@seen, with_entry(old @seen, old entry))
 
-  @seen = proof_only(with_entry(@seen, entry))
-  match entry {
-    :start(role, snapshot) => (@role, @latest) = (role, snapshot)
-    :page(_) => {}
-    :commits(commits) => @latest += commits.size
-    :role(role) => @role = role
+    @seen = proof_only(with_entry(@seen, entry))
+    match entry {
+      :start(role, snapshot) => (@role, @latest) = (role, snapshot)
+      :page(_) => {}
+      :commits(commits) => @latest += commits.size
+      :role(role) => @role = role
+    }
   }
 }
 
@@ -83,10 +96,7 @@ pub fn peek(place: Place) -> Standing? {
   claim never uses files except [files.read]
 
   var outline = Outline { role: :blank, latest: 0, seen: no_entries() }
-  wal.read(place.folder(), log_name, encoded => {
-    outline.apply(bytes.try_decode<Entry>(encoded) else return false)
-    true
-  }) catch _ {
+  wal.read(place.folder(), log_name, encoded => decode_into(edit outline, encoded)) catch _ {
     return none
   }
 
@@ -99,10 +109,7 @@ pub fn read_back(place: Place) -> (Role, Records) {
 
   if not place.exists() { fail place.error("the folder is gone") }
   var replay = Replay()
-  wal.read(place.folder(), log_name, encoded => {
-    replay.apply(bytes.try_decode<Entry>(encoded) else return false)
-    true
-  }) catch e {
+  wal.read(place.folder(), log_name, encoded => decode_into(edit replay, encoded)) catch e {
     fail place.error("{e}")
   }
 
@@ -133,10 +140,7 @@ pub fn Journal.open(take place: Place) -> (Journal, Records) {
   claim if succeeds { result.0.saved.is_replayed_as(result.1) }
 
   var replay = Replay()
-  log = open_log(place, encoded => {
-    replay.apply(bytes.try_decode<Entry>(encoded) else return false)
-    true
-  })
+  log = open_log(place, encoded => decode_into(edit replay, encoded))
 
   Replay { role, records, seen } = take replay
   (Journal { place, role, log, saved: seen }, records)
