@@ -227,6 +227,21 @@ test "a tenant whose folder vanishes isn't taken as evacuated" with scenarios {
   })
 }
 
+test "a list tells an evacuation that a vanished tenant is now in another store" with scenarios {
+  with_tenants("a b", () => {
+    before = "begin t a\n{many_puts}\ncommit t\nevacuate east west batch=1"
+    ended = run_with_meddling(
+      before,
+      () => { remove_by_hand("data/east/b.handover") },
+      "{many_others}\ncreate b south\nlist south",
+    )
+
+    expect ended.exit_code == 0 and ended.stdout.contains("b: in south\nstore south: open")
+    expect ended.stdout.ends_with("a: in west\nstore east: closed, 0 tenants\n")
+    expect has_log("south", "b") and not has_log("west", "b")
+  })
+}
+
 test "whatever fails in an evacuation, the store stays closed and no commit is lost"
     with scenarios {
   set_time_limit(120s)
